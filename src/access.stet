@@ -1,0 +1,73 @@
+// Who is calling, and which rows they may reach. A statement takes each table from one of these
+// functions, so a handler can't reach more than its caller may.
+
+import json { Json }
+import keys
+import sql { Row }
+import server/auth
+import server/http { SignedIn }
+import server/row_ids { Id }
+import server/tables
+import server/verbs { NoDatabase }
+
+// ## Callers
+
+// These aren't ranks: no role can do all that another can. An account keeps its role for good.
+pub type Role = harvester | inspector | manager | admin
+pub Role is Json
+pub Role is Row
+
+// The first migration adds this account, whose token is the setting ADMIN_TOKEN.
+const admin_id: Str = "1"
+
+data TokenOwner is Row { id: Int, role: Role }
+
+pub fn sign_in(request: http.SignInRequest, admin_token: keys.Key) -> auth.SignIn<Text> {
+  proof = auth.verify_key("ADMIN_TOKEN", request.bearer(), admin_token) catch e {
+    return auth.key_unavailable(e)
+  }
+
+  if proof is not none {
+    return auth.by_proof_lookup(proof, _ => :found(copy admin_id, Int(Role.admin)))
+  }
+
+  auth.by_hash(request.bearer(), hash => {
+    owner = Accounts.whole().find_by_token<TokenOwner>("token_hash", hash) else return :unknown
+    :found("{owner.id}", Int(owner.role))
+  })
+}
+
+// Anyone who is signed in.
+pub check User { pub readonly id: Int, pub readonly role: Role }
+
+pub User is verbs.Caller<Text> {
+  checks = []
+  never_refuses = true
+
+  fn admit(take by: SignedIn<Text>, _given: (), edit _tx: NoDatabase) -> User {
+    User { id: account_id(by), role: role_of(by) }
+  }
+}
+
+fn account_id(by: SignedIn<Text>) -> Int { by.id.to_int() else panic("sign_in gives a row's id") }
+fn role_of(by: SignedIn<Text>) -> Role { Role.all.get(by.role) else panic("sign_in gives a role") }
+
+// ## Accounts
+
+pub type Accounts {}
+
+Accounts is tables.Shared {
+  name = "account"
+  fixed = ["role"]
+}
+
+pub Accounts is row_ids.Table {
+  Key = Int
+  fn column() -> row_ids.Column { Accounts.whole().ids_in("id") }
+}
+
+// A harvester sees only their own.
+pub fn visible_accounts(user: User) -> sql.Rows<Accounts> {
+  all = Accounts.rows().read_only()
+  if user.role == :harvester { all.where("id = {user.id}") } else { all }
+}
