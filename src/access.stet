@@ -1,6 +1,7 @@
 // Who is calling, and which rows they may reach. A statement takes each table from one of these
 // functions, so a handler can't reach more than its caller may.
 
+import error
 import json { Json }
 import keys
 import sql { Row }
@@ -49,6 +50,27 @@ pub User is verbs.Caller<Text> {
   }
 }
 
+pub check Admin {}
+
+pub Admin is verbs.Caller<Text> {
+  checks = roles_other_than(:admin)
+
+  fn admit(take by: SignedIn<Text>, _given: (), edit _tx: NoDatabase) -> Admin {
+    refuse_unless(by, :admin)
+    Admin {}
+  }
+}
+
+fn refuse_unless(by: SignedIn<Text>, role: Role) {
+  if role_of(by) != role {
+    fail error.forbidden("This needs the role {role}.", code: "wrong_role")
+  }
+}
+
+fn roles_other_than(role: Role) -> List<Str> {
+  Role.all.filter(other => other != role).map(other => other.name)
+}
+
 fn account_id(by: SignedIn<Text>) -> Int { by.id.to_int() else panic("sign_in gives a row's id") }
 fn role_of(by: SignedIn<Text>) -> Role { Role.all.get(by.role) else panic("sign_in gives a role") }
 
@@ -70,4 +92,9 @@ pub Accounts is row_ids.Table {
 pub fn visible_accounts(user: User) -> sql.Rows<Accounts> {
   all = Accounts.rows().read_only()
   if user.role == :harvester { all.where("id = {user.id}") } else { all }
+}
+
+// The admin's own account is left out, so that it can't be given a token that outlasts the setting.
+pub fn Admin.accounts(self) -> sql.Writable<Accounts, sql.Everyone> {
+  Accounts.rows().restrict_to("role <> 'admin'")
 }

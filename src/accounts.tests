@@ -1,6 +1,6 @@
 import keys
 import server/scenarios { anonymous }
-import ./scene { admin, with_server, with_token }
+import ./scene { add_person, admin, with_server, with_token }
 
 with scenarios
 with Keys, keys.KeyChecks = scene.server_keys()
@@ -10,5 +10,44 @@ test "only a known token signs in" {
     expect admin().get("/me").text_at("role") == "admin"
     expect anonymous().get("/me").status() == 401
     expect with_token("eve", "a token that nobody was given").get("/me").status() == 401
+  })
+}
+
+test "a token ends when it's replaced or revoked" {
+  with_server(() => {
+    (ann, bo) = (add_person("ann", :harvester), add_person("bo", :inspector))
+    expect ann.client.get("/me").text_at("name") == "ann"
+    expect bo.client.get("/me").text_at("role") == "inspector"
+
+    expect admin().post("/accounts/{ann.id}/token", "").status() == 201
+    expect admin().delete("/accounts/{bo.id}/token").status() == 204
+    expect ann.client.get("/me").status() == 401 and bo.client.get("/me").status() == 401
+  })
+}
+
+test "only the admin makes accounts and tokens, so nobody can become an inspector" {
+  with_server(() => {
+    inspector = add_person("ida", :inspector)
+    for role in [Role.harvester, :inspector, :manager] {
+      other = add_person(role.name, role).client
+      expect other.post("/accounts", `{"name":"me","role":"inspector"}`).status() == 403
+      expect other.post("/accounts/{inspector.id}/token", "").status() == 403
+      expect other.delete("/accounts/{inspector.id}/token").status() == 403
+    }
+  })
+}
+
+test "the admin's only token is the setting" {
+  with_server(() => {
+    expect admin().post("/accounts", `{"name":"twin","role":"admin"}`).status() == 400
+    expect admin().post("/accounts/1/token", "").status() == 404
+  })
+}
+
+test "a harvester sees only their own account" {
+  with_server(() => {
+    (ann, max) = (add_person("ann", :harvester), add_person("max", :manager))
+    expect ann.client.get("/accounts").json_at("items") == "[{ann.client.get("/me").body}]"
+    expect max.client.get("/accounts").int_at("items.size") == 3
   })
 }
