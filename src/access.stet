@@ -50,6 +50,17 @@ pub User is verbs.Caller<Text> {
   }
 }
 
+pub check Manager { pub readonly id: Int }
+
+pub Manager is verbs.Caller<Text> {
+  checks = roles_other_than(:manager)
+
+  fn admit(take by: SignedIn<Text>, _given: (), edit _tx: NoDatabase) -> Manager {
+    refuse_unless(by, :manager)
+    Manager { id: account_id(by) }
+  }
+}
+
 pub check Admin {}
 
 pub Admin is verbs.Caller<Text> {
@@ -98,3 +109,28 @@ pub fn visible_accounts(user: User) -> sql.Rows<Accounts> {
 pub fn Admin.accounts(self) -> sql.Writable<Accounts, sql.Everyone> {
   Accounts.rows().restrict_to("role <> 'admin'")
 }
+
+// ## Seasons and sections
+// Every user may read these, and managers change them.
+
+pub type Seasons {}
+Seasons is tables.Shared { name = "season" }
+
+pub Seasons is row_ids.Table {
+  Key = Int
+  fn column() -> row_ids.Column { Seasons.whole().ids_in("id") }
+}
+
+pub fn seasons() -> sql.Rows<Seasons> { Seasons.rows().read_only() }
+pub fn Manager.seasons(self) -> sql.Writable<Seasons, sql.Everyone> { Seasons.rows() }
+
+pub type Sections {}
+Sections is tables.Shared { name = "section" }
+
+pub Sections is row_ids.Table {
+  Key = Int
+  fn column() -> row_ids.Column { Sections.whole().ids_in("id") }
+}
+
+pub fn sections() -> sql.Rows<Sections> { Sections.rows().read_only() }
+pub fn Manager.sections(self) -> sql.Writable<Sections, sql.Everyone> { Sections.rows() }

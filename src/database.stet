@@ -1,5 +1,6 @@
 // The tables, and the rules that the database keeps whichever route or program writes to it.
 import server/db
+import server/db_rules
 import server/idempotency_sql
 
 pub type Migrations {}
@@ -19,6 +20,35 @@ pub Migrations is db.Schema {
           role text not null check (role in ('harvester', 'inspector', 'manager', 'admin')),
           token_hash bytea unique);
         insert into account (name, role) values ('admin', 'admin')
+        """,
+    ),
+    db.step(
+      "create_season",
+      """
+        create table season (
+          id bigint primary key,
+          name text not null,
+          starts_on date not null,
+          ends_on date not null check (ends_on >= starts_on))
+        """,
+    ),
+    db_rules.always(
+      "seasons_follow_each_other",
+      "season",
+      """
+        id = 1 or exists (
+          select 1 from season earlier
+          where earlier.id = season.id - 1 and earlier.ends_on < season.starts_on)
+        """,
+      message: "Each season has to start after the one before it ends.",
+    ),
+    db.step(
+      "create_section",
+      """
+        create table section (
+          id bigserial primary key,
+          name text not null unique,
+          fallow_seasons integer not null check (fallow_seasons between 0 and 1000))
         """,
     ),
   ]

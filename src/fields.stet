@@ -4,5 +4,8 @@ import server/owned
 pub type Name = Text
   where 1 <= it.char_count() <= 200 and not it.is_blank(), "must have 1 to 200 characters"
 
+// How many seasons a section rests after one in which it was cut.
+pub type FallowSeasons = Int where 0 <= it <= 1000
+
 // A list's `after` and `limit`, from the query string.
 pub type Paging = owned.Wanted<200>

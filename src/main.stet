@@ -11,9 +11,13 @@ import server/http
 import ./access
 import ./accounts
 import ./database
+import ./seasons
+import ./sections
 
 fn add_routes(edit router: http.Router<Text>) {
   accounts.add_routes(edit router)
+  seasons.add_routes(edit router)
+  sections.add_routes(edit router)
   router.health("/healthz", () => true)
 }
 

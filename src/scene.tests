@@ -3,7 +3,7 @@
 import json
 import keys { FakeKeys }
 import server/db { Schema }
-import server/scenarios { TestClient, as_user }
+import server/scenarios { Reply, TestClient, as_user }
 import server/test_db
 import ./access { Role }
 import ./database
@@ -30,4 +30,9 @@ pub fn add_person(name: Str, role: Role) -> Person {
   body = json.object().put("name", name).put("role", role).finish()
   id = admin().post("/accounts", body).int_at("id")
   Person { id, client: with_token(name, admin().post("/accounts/{id}/token", "").text_at("token")) }
+}
+
+pub fn post_season(manager: TestClient, starts_on: Str, ends_on: Str) -> Reply {
+  body = json.object().put("name", "from {starts_on}").put("starts_on", starts_on)
+  manager.post("/seasons", body.put("ends_on", ends_on).finish())
 }

@@ -1,0 +1,64 @@
+// Managers keep the calendar of seasons. Their ids count up from 1 in the order of their dates,
+// with no gaps, so the difference of two ids is how many seasons apart they are.
+import error
+import json { Json }
+import sql { Row }
+import time { Date }
+import server/db { Page, Tx }
+import server/http { Created, Patch }
+import server/row
+import server/row_ids { Id }
+import server/verbs { Verbs }
+import ./access { Manager, Seasons, User }
+import ./fields { Name, Paging }
+
+pub fn add_routes(edit router: http.Router<Text>) {
+  router.read("GET /seasons", list_seasons)
+  router.change("POST /seasons", add_season)
+  router.change("PATCH /seasons/:id", change_season)
+}
+
+data Season is Json, Row { id: Id<Seasons>, name: Name, starts_on: Date, ends_on: Date }
+
+// Both dates are in the season.
+data Terms is Json { name: Name, starts_on: Date, ends_on: Date }
+
+fn Terms.check(self) {
+  if @ends_on < @starts_on {
+    fail error.bad_request("A season can't end before it starts.", code: "dates_reversed")
+  }
+}
+
+fn list_seasons(_: User, paging: Paging) -> Page<Season> {
+  db.page<Season>(access.seasons(), "id", paging.page())
+}
+
+// The database refuses a season that doesn't start after the last one ends.
+fn add_season(manager: Manager, edit tx: Tx, new: Terms) -> Created<Season> {
+  new.check()
+  id = row.required(tx.one<Int>("select coalesce(max(id), 0) + 1 from {access.seasons()}"))
+  season = Season { id: Id(id), name: new.name, starts_on: new.starts_on, ends_on: new.ends_on }
+  tx.insert(manager.seasons(), season)
+  Created(season)
+}
+
+fn change_season(manager: Manager, edit tx: Tx, id: Int, patch: Patch<Terms>) -> Season {
+  before = error.found(tx.find<Season>(manager.seasons(), id))
+  terms = patch.applied_to(Terms {
+    name: before.name,
+    starts_on: before.starts_on,
+    ends_on: before.ends_on,
+  })
+
+  terms.check()
+
+  after = Season {
+    id: before.id,
+    name: terms.name,
+    starts_on: terms.starts_on,
+    ends_on: terms.ends_on,
+  }
+
+  tx.save(manager.seasons(), before, after)
+  after
+}
