@@ -50,6 +50,9 @@ pub User is verbs.Caller<Text> {
   }
 }
 
+// Officials may read every harvester's licenses and landings.
+fn User.is_official(self) -> Bool { @role is :inspector | :manager }
+
 pub check Manager { pub readonly id: Int }
 
 pub Manager is verbs.Caller<Text> {
@@ -105,6 +108,10 @@ pub fn visible_accounts(user: User) -> sql.Rows<Accounts> {
   if user.role == :harvester { all.where("id = {user.id}") } else { all }
 }
 
+pub fn Manager.harvesters(self) -> sql.Rows<Accounts> {
+  Accounts.rows().read_only().where("role = 'harvester'")
+}
+
 // The admin's own account is left out, so that it can't be given a token that outlasts the setting.
 pub fn Admin.accounts(self) -> sql.Writable<Accounts, sql.Everyone> {
   Accounts.rows().restrict_to("role <> 'admin'")
@@ -134,3 +141,19 @@ pub Sections is row_ids.Table {
 
 pub fn sections() -> sql.Rows<Sections> { Sections.rows().read_only() }
 pub fn Manager.sections(self) -> sql.Writable<Sections, sql.Everyone> { Sections.rows() }
+
+// ## Licenses
+
+pub type Licenses {}
+
+Licenses is tables.Shared {
+  name = "license"
+  fixed = ["harvester_id", "section_id"]
+}
+
+pub fn Manager.licenses(self) -> sql.Writable<Licenses, sql.Everyone> { Licenses.rows() }
+
+pub fn visible_licenses(user: User) -> sql.Rows<Licenses> {
+  all = Licenses.rows().read_only()
+  if user.is_official() { all } else { all.where("harvester_id = {user.id}") }
+}

@@ -51,5 +51,20 @@ pub Migrations is db.Schema {
           fallow_seasons integer not null check (fallow_seasons between 0 and 1000))
         """,
     ),
+    db.step(
+      "create_license",
+      """
+        create table license (
+          id bigserial primary key,
+          harvester_id bigint not null references account,
+          section_id bigint not null references section,
+          valid_from date not null,
+          valid_until date not null check (valid_until >= valid_from),
+          issued_by bigint not null references account,
+          revoked_at timestamptz);
+        create index license_by_harvester on license (harvester_id, section_id);
+        create index license_by_section on license (section_id, id)
+        """,
+    ),
   ]
 }

@@ -11,6 +11,7 @@ import server/http
 import ./access
 import ./accounts
 import ./database
+import ./licenses
 import ./seasons
 import ./sections
 
@@ -18,6 +19,7 @@ fn add_routes(edit router: http.Router<Text>) {
   accounts.add_routes(edit router)
   seasons.add_routes(edit router)
   sections.add_routes(edit router)
+  licenses.add_routes(edit router)
   router.health("/healthz", () => true)
 }
 

@@ -36,3 +36,22 @@ pub fn post_season(manager: TestClient, starts_on: Str, ends_on: Str) -> Reply {
   body = json.object().put("name", "from {starts_on}").put("starts_on", starts_on)
   manager.post("/seasons", body.put("ends_on", ends_on).finish())
 }
+
+pub fn new_section(manager: TestClient, name: Str, fallow_seasons: Int = 0) -> Int {
+  body = json.object().put("name", name).put("fallow_seasons", fallow_seasons).finish()
+  manager.post("/sections", body).int_at("id")
+}
+
+pub fn post_license(
+  manager: TestClient,
+  harvester_id: Int,
+  section_id: Int,
+  valid_from: Str = "2020-01-01",
+  valid_until: Str = "2040-12-31",
+) -> Reply {
+  body = json.object().put("harvester_id", harvester_id).put("section_id", section_id)
+  manager.post(
+    "/licenses",
+    body.put("valid_from", valid_from).put("valid_until", valid_until).finish(),
+  )
+}

@@ -1,0 +1,46 @@
+import keys
+import server/scenarios
+import ./scene { add_person, new_section, post_license, with_server }
+
+with scenarios
+with keys.Keys, KeyChecks = scene.server_keys()
+
+test "a manager licenses a harvester for a section that exists" {
+  with_server(() => {
+    (max, ann) = (add_person("max", :manager), add_person("ann", :harvester))
+    skerry = new_section(max.client, "Skerry")
+
+    expect post_license(ann.client, ann.id, skerry).status() == 403
+    expect post_license(max.client, max.id, skerry).text_at("field") == "harvester_id"
+    expect post_license(max.client, ann.id, skerry + 1).text_at("field") == "section_id"
+    expect post_license(max.client, ann.id, skerry, "2027-02-01", "2027-01-31").status() == 400
+    expect post_license(max.client, ann.id, skerry).int_at("issued_by") == max.id
+  })
+}
+
+test "a harvester sees only their own licenses" {
+  with_server(() => {
+    max = add_person("max", :manager).client
+    (ann, bo) = (add_person("ann", :harvester), add_person("bo", :harvester))
+    expect post_license(max, ann.id, new_section(max, "Skerry")).status() == 201
+
+    expect ann.client.get("/licenses").int_at("items.size") == 1
+    expect bo.client.get("/licenses?harvester_id={ann.id}").int_at("items.size") == 0
+    expect max.get("/licenses?harvester_id={ann.id}").int_at("items.size") == 1
+    expect max.get("/licenses?harvester_id={bo.id}").int_at("items.size") == 0
+  })
+}
+
+test "a revoked license stays on record, with when it was revoked" {
+  with_server(() => {
+    (max, ann) = (add_person("max", :manager).client, add_person("ann", :harvester))
+    id = post_license(max, ann.id, new_section(max, "Skerry")).int_at("id")
+    expect ann.client.post("/licenses/{id}/revoke", "").status() == 403
+    expect max.post("/licenses/{id + 1}/revoke", "").status() == 404
+
+    revoked_at = max.post("/licenses/{id}/revoke", "").text_at("revoked_at")
+    scenarios.wait(1m)
+    expect max.post("/licenses/{id}/revoke", "").status() == 200
+    expect ann.client.get("/licenses").text_at("items.0.revoked_at") == revoked_at
+  })
+}
