@@ -157,3 +157,30 @@ pub fn visible_licenses(user: User) -> sql.Rows<Licenses> {
   all = Licenses.rows().read_only()
   if user.is_official() { all } else { all.where("harvester_id = {user.id}") }
 }
+
+// ## Quotas
+// They're shared, so every user may read them.
+
+pub type Quotas {}
+
+Quotas is tables.Shared {
+  name = "quota"
+  fixed = ["season_id"]
+}
+
+pub Quotas is row_ids.Table {
+  Key = Int
+  fn column() -> row_ids.Column { Quotas.whole().ids_in("id") }
+}
+
+pub fn quotas() -> sql.Rows<Quotas> { Quotas.rows().read_only() }
+pub fn Manager.quotas(self) -> sql.Writable<Quotas, sql.Everyone> { Quotas.rows() }
+
+pub type QuotaSections {}
+QuotaSections is tables.Shared { name = "quota_section" }
+
+pub fn quota_sections() -> sql.Rows<QuotaSections> { QuotaSections.rows().read_only() }
+
+pub fn Manager.quota_sections(self) -> sql.Writable<QuotaSections, sql.Everyone> {
+  QuotaSections.rows()
+}

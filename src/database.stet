@@ -66,5 +66,24 @@ pub Migrations is db.Schema {
         create index license_by_section on license (section_id, id)
         """,
     ),
+    db.step(
+      "create_quota",
+      """
+        create table quota (
+          id bigserial primary key,
+          season_id bigint not null references season,
+          name text not null,
+          cap_tonnes numeric(18, 6) not null check (cap_tonnes >= 0),
+          used_tonnes numeric(18, 6) not null default 0 check (used_tonnes >= 0),
+          unique (season_id, id));
+        create table quota_section (
+          quota_id bigint not null,
+          season_id bigint not null,
+          section_id bigint not null references section,
+          primary key (section_id, season_id),
+          unique (quota_id, section_id, season_id),
+          foreign key (season_id, quota_id) references quota (season_id, id))
+        """,
+    ),
   ]
 }

@@ -12,6 +12,7 @@ import ./access
 import ./accounts
 import ./database
 import ./licenses
+import ./quotas
 import ./seasons
 import ./sections
 
@@ -20,6 +21,7 @@ fn add_routes(edit router: http.Router<Text>) {
   seasons.add_routes(edit router)
   sections.add_routes(edit router)
   licenses.add_routes(edit router)
+  quotas.add_routes(edit router)
   router.health("/healthz", () => true)
 }
 

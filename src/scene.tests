@@ -8,6 +8,7 @@ import server/test_db
 import ./access { Role }
 import ./database
 import ./main
+import ./weights { Tonnes }
 
 const admin_token: Str = "the admin's token for tests"
 
@@ -54,4 +55,9 @@ pub fn post_license(
     "/licenses",
     body.put("valid_from", valid_from).put("valid_until", valid_until).finish(),
   )
+}
+
+pub fn post_quota(manager: TestClient, season_id: Int, section_ids: [Int], cap: Tonnes) -> Reply {
+  body = json.object().put("name", "Kelp").put("season_id", season_id).put("cap_tonnes", cap)
+  manager.post("/quotas", body.put("section_ids", section_ids).finish())
 }

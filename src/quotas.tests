@@ -1,0 +1,57 @@
+import keys
+import tasks
+import server/scenarios
+import ./scene { add_person, new_section, post_quota, post_season, with_server }
+
+with scenarios
+with keys.Keys, KeyChecks = scene.server_keys()
+
+test "only a manager sets a quota, and everyone can read it" {
+  with_server(() => {
+    (max, ann) = (add_person("max", :manager).client, add_person("ann", :harvester).client)
+    season = post_season(max, "2027-01-01", "2027-12-31").int_at("id")
+    group = [new_section(max, "Skerry"), new_section(max, "Voe")]
+
+    expect post_quota(ann, season, group, 10).status() == 403
+    id = post_quota(max, season, group, 10).int_at("id")
+    expect ann.patch("/quotas/{id}", `{"cap_tonnes":99}`).status() == 403
+    expect ann.delete("/quotas/{id}").status() == 403
+    expect max.patch("/quotas/{id}", `{"used_tonnes":1}`).status() == 400
+    expect max.patch("/quotas/{id}", `{"cap_tonnes":12.5}`).status() == 200
+
+    shown = ann.get("/quotas?season_id={season}")
+    expect shown.json_at("items.0.remaining_tonnes") == "12.500000"
+    expect shown.json_at("items.0.section_ids") == json.encode(group)
+    expect ann.get("/quotas?season_id={season + 1}").int_at("items.size") == 0
+  })
+}
+
+test "a quota needs a real season, real sections and a cap that isn't negative" {
+  with_server(() => {
+    max = add_person("max", :manager).client
+    season = post_season(max, "2027-01-01", "2027-12-31").int_at("id")
+    skerry = new_section(max, "Skerry")
+
+    expect post_quota(max, season + 1, [skerry], 1).text_at("field") == "season_id"
+    expect post_quota(max, season, [], 1).text_at("field") == "section_ids"
+    expect post_quota(max, season, [skerry, skerry], 1).text_at("field") == "section_ids"
+    expect post_quota(max, season, [skerry, skerry + 1], 1).text_at("field") == "section_ids"
+    expect post_quota(max, season, [skerry], -1).text_at("field") == "cap_tonnes"
+  })
+}
+
+test "a section is under one quota in a season, until that's deleted" {
+  with_server(() => {
+    max = add_person("max", :manager).client
+    season = post_season(max, "2027-01-01", "2027-12-31").int_at("id")
+    (skerry, voe) = (new_section(max, "Skerry"), new_section(max, "Voe"))
+
+    statuses = tasks.map_index(2, _ => post_quota(max, season, [skerry], 1).status())
+    expect statuses.sorted() == [201, 409]
+    expect post_quota(max, season, [voe, skerry], 1).text_at("code") == "section_has_quota"
+    expect max.get("/quotas").int_at("items.size") == 1
+
+    expect max.delete("/quotas/{max.get("/quotas").int_at("items.0.id")}").status() == 204
+    expect post_quota(max, season, [voe, skerry], 1).status() == 201
+  })
+}
