@@ -53,6 +53,17 @@ pub User is verbs.Caller<Text> {
 // Officials may read every harvester's licenses and landings.
 fn User.is_official(self) -> Bool { @role is :inspector | :manager }
 
+pub check Harvester { pub readonly id: Int }
+
+pub Harvester is verbs.Caller<Text> {
+  checks = roles_other_than(:harvester)
+
+  fn admit(take by: SignedIn<Text>, _given: (), edit _tx: NoDatabase) -> Harvester {
+    refuse_unless(by, :harvester)
+    Harvester { id: account_id(by) }
+  }
+}
+
 pub check Manager { pub readonly id: Int }
 
 pub Manager is verbs.Caller<Text> {
@@ -152,6 +163,10 @@ Licenses is tables.Shared {
 }
 
 pub fn Manager.licenses(self) -> sql.Writable<Licenses, sql.Everyone> { Licenses.rows() }
+
+pub fn Harvester.licenses(self) -> sql.Rows<Licenses> {
+  Licenses.rows().read_only().where("harvester_id = {@id}")
+}
 
 pub fn visible_licenses(user: User) -> sql.Rows<Licenses> {
   all = Licenses.rows().read_only()

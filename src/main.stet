@@ -15,6 +15,8 @@ import ./licenses
 import ./quotas
 import ./seasons
 import ./sections
+import ./shore_time
+import ./standings
 
 fn add_routes(edit router: http.Router<Text>) {
   accounts.add_routes(edit router)
@@ -22,6 +24,7 @@ fn add_routes(edit router: http.Router<Text>) {
   sections.add_routes(edit router)
   licenses.add_routes(edit router)
   quotas.add_routes(edit router)
+  standings.add_routes(edit router)
   router.health("/healthz", () => true)
 }
 
@@ -35,6 +38,7 @@ fn main() {
     fail config.invalid("ADMIN_TOKEN", "it's under 16 bytes, so it could be guessed")
   }
 
+  shore_zone = shore_time.zone_from_settings()
   http_config = http.Config { max_body: 65_536 }
 
   // Check the settings first, since a migration can't be undone.
@@ -46,7 +50,7 @@ fn main() {
   opened.migrate<database.Migrations>()
 
   cores.each(config.core_count(port), _ => {
-    with Db = opened {
+    with Db = opened, settings.Given = settings.give(shore_zone) {
       http.serve(
         host,
         port,

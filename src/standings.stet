@@ -1,0 +1,85 @@
+// The one query that tells a harvester which of their licensed sections are open, and how much
+// quota remains.
+import json { Json }
+import sql { Row }
+import time { Date }
+import server/db { Page }
+import server/http
+import server/verbs { Verbs }
+import ./access { Harvester }
+import ./balance { Balance }
+import ./fields { Paging }
+import ./rules { Quota, Refusal, Standing }
+import ./shore_time
+import ./weights { Cap, Tonnes }
+
+pub fn add_routes(edit router: http.Router<Text>) {
+  router.read("GET /me/sections", list_own_sections)
+}
+
+data LicensedSection is Row {
+  section_id: Int,
+  name: Text,
+  season_id: Int?,
+  quota_id: Int?,
+  cap_tonnes: Cap?,
+  used_tonnes: Tonnes?,
+}
+
+fn LicensedSection.quota(self) -> Quota? {
+  balance = Balance { cap_tonnes: try @cap_tonnes, used_tonnes: try @used_tonnes }
+  Quota { id: try @quota_id, balance }
+}
+
+fn LicensedSection.standing(self) -> Standing {
+  Standing { season_id: @season_id, quota: @quota() }
+}
+
+fn licensed_sections(harvester: Harvester, day: Date) -> sql.Rows<LicensedSection> {
+  """
+    select section.id as section_id, section.name, season.id as season_id,
+      quota.id as quota_id, quota.cap_tonnes, quota.used_tonnes
+    from {access.sections()}
+    left join {access.seasons()} on {day} between season.starts_on and season.ends_on
+    left join {access.quota_sections()}
+      on quota_section.section_id = section.id and quota_section.season_id = season.id
+    left join {access.quotas()} on quota.id = quota_section.quota_id
+    where exists (
+      select 1 from {harvester.licenses()}
+      where license.section_id = section.id and license.revoked_at is null
+        and {day} between license.valid_from and license.valid_until)
+    """
+}
+
+data SectionView {
+  section_id: Int,
+  name: Text,
+  is_open: Bool,
+  closed_because: Refusal?,
+  season_id: Int?,
+  quota_id: Int?,
+  remaining_tonnes: Tonnes?,
+}
+
+SectionView is Json { writes_null = true }
+
+fn LicensedSection.view(self) -> SectionView {
+  closure = @standing().closure()
+  SectionView {
+    section_id: @section_id,
+    name: @name,
+    is_open: closure is none,
+    closed_because: closure,
+    season_id: @season_id,
+    quota_id: @quota_id,
+    remaining_tonnes: @quota().map(quota => quota.balance.remaining()),
+  }
+}
+
+data Day is http.Query { on: Date? }
+
+fn list_own_sections(harvester: Harvester, day: Day, paging: Paging) -> Page<SectionView> {
+  rows = licensed_sections(harvester, day.on else shore_time.today())
+  page = db.page<LicensedSection>(rows, "section_id", paging.page())
+  Page { items: page.items.map(section => section.view()), next: page.next }
+}
