@@ -1,18 +1,89 @@
-// Decides whether a section is open. It uses no database: standings.stet finds the facts.
+// Decides whether a section is open, and whether a landing is accepted. It uses no database:
+// standings.stet finds the facts.
 import json { Json }
+import sql { Row }
+import time { Date }
 import ./balance { Balance }
+import ./weights { DryWeight, WaterFraction, WetWeight, dry_weight }
 
-pub type Refusal = out_of_season | no_quota | quota_spent
+// If several apply, the first is given.
+pub table Refusal | status: u16 | reason: Literal {
+  empty_load      | 400         | "A landing has to weigh something."
+  future_date     | 400         | "A landing can't be dated after today."
+  not_licensed    | 403         | "You have no license for that section on that date."
+  out_of_season   | 409         | "That date isn't in a season."
+  no_quota        | 409         | "That section has no quota in that season."
+  quota_spent     | 409         | "Nothing is left of that section's quota."
+  over_quota      | 409         | "That's more than is left of that section's quota."
+}
+
 pub Refusal is Json
+
+// What a harvester declares, or an inspector finds.
+pub data Load is Json, Row {
+  section_id: Int,
+  landed_on: Date,
+  wet_kg: WetWeight,
+  water_fraction: WaterFraction,
+}
+
+pub fn Load.dry_tonnes(self) -> DryWeight { dry_weight(@wet_kg, @water_fraction) }
+
+// What a load counts against.
+pub data Charge is Row { quota_id: Int, season_id: Int, dry_tonnes: DryWeight }
 
 pub data Quota { id: Int, balance: Balance }
 
 // What's known of a licensed section on one day.
 pub data Standing { season_id: Int?, quota: Quota? }
 
+// Returns the season and the quota that a landing would be charged to, or fails if it's closed.
+fn Standing.opening(self) -> (Int, Quota) {
+  season_id = @season_id else fail Refusal.out_of_season
+  quota = @quota else fail Refusal.no_quota
+  if quota.balance.remaining() <= 0 { fail Refusal.quota_spent }
+  (season_id, quota)
+}
+
 // Returns why the section is closed, or none if it's open.
 pub fn Standing.closure(self) -> Refusal? {
-  if @season_id is none { return :out_of_season }
-  quota = @quota else return :no_quota
-  if quota.balance.remaining() <= 0 { :quota_spent } else { none }
+  // It's open just when it would take the smallest load.
+  claim (result is none) == has_room(self, grams: 1)
+
+  _ = @opening() catch refusal { return refusal }
+  none
+}
+
+// `licensed` is the section's standing on the load's date, or none if the harvester has no license
+// for it then.
+pub fn accept(load: Load, licensed: Standing?, today: Date) -> Charge {
+  claim succeeds
+    == (load.wet_kg > 0
+      and load.landed_on <= today
+      and licensed is some(standing)
+      and has_room(standing, dry_weight(load.wet_kg, load.water_fraction).units))
+
+  // The whole dry weight goes to the section's own quota, and never overdraws it.
+  claim if succeeds {
+    result.dry_tonnes == dry_weight(load.wet_kg, load.water_fraction)
+      and licensed is some(standing)
+      and standing.season_id == some(result.season_id)
+      and standing.quota is some(quota)
+      and quota.id == result.quota_id
+      and quota.balance.used_tonnes + result.dry_tonnes <= quota.balance.cap_tonnes
+  }
+
+  if load.wet_kg == 0 { fail Refusal.empty_load }
+  if load.landed_on > today { fail Refusal.future_date }
+  (season_id, quota) = (licensed else fail Refusal.not_licensed).opening()
+
+  dry_tonnes = load.dry_tonnes()
+  if dry_tonnes > quota.balance.remaining() { fail Refusal.over_quota }
+  Charge { quota_id: quota.id, season_id, dry_tonnes }
+}
+
+spec fn has_room(standing: Standing, grams: Int) -> Bool {
+  standing.season_id is not none
+    and standing.quota is some(quota)
+    and quota.balance.used_tonnes.units + grams <= quota.balance.cap_tonnes.units
 }
