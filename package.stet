@@ -7,4 +7,5 @@ limits src/main.stet
 
   // One file says which rows a statement can reach. Plain SQL can reach any (stet doc POSTGRES).
   only src/access may use server/tables
+  only src/ledger may use src/access.charges_for_ledger, src/access.quotas_for_ledger
   nobody may use db.unchecked

@@ -199,3 +199,23 @@ pub fn quota_sections() -> sql.Rows<QuotaSections> { QuotaSections.rows().read_o
 pub fn Manager.quota_sections(self) -> sql.Writable<QuotaSections, sql.Everyone> {
   QuotaSections.rows()
 }
+
+// ## Landings
+
+pub type Landings {}
+Landings is tables.Shared { name = "landing" }
+
+pub fn Harvester.landings(self) -> sql.Writable<Landings, sql.Everyone> {
+  Landings.rows().restrict_to("harvester_id = {@id}")
+}
+
+pub type Charges {}
+
+Charges is tables.Shared {
+  name = "charge"
+  fixed = ["landing_id"]
+}
+
+// package.stet lets only ledger.stet call these.
+pub fn charges_for_ledger() -> sql.Writable<Charges, sql.Everyone> { Charges.rows() }
+pub fn quotas_for_ledger() -> sql.Writable<Quotas, sql.Everyone> { Quotas.rows() }

@@ -85,5 +85,78 @@ pub Migrations is db.Schema {
           foreign key (season_id, quota_id) references quota (season_id, id))
         """,
     ),
+    db.step(
+      "create_landing",
+      """
+        create table landing (
+          id bigserial primary key,
+          harvester_id bigint not null references account,
+          declared_at timestamptz not null default now(),
+          section_id bigint not null,
+          landed_on date not null,
+          wet_kg numeric(12, 3) not null check (wet_kg > 0),
+          water_fraction numeric(4, 4) not null check (water_fraction >= 0),
+          season_id bigint not null,
+          quota_id bigint not null,
+          dry_tonnes numeric(12, 6) not null
+            check (dry_tonnes * 1000000 = ceil(wet_kg * 1000 * (1 - water_fraction))),
+          foreign key (quota_id, section_id, season_id)
+            references quota_section (quota_id, section_id, season_id));
+        create index landing_by_harvester on landing (harvester_id, id);
+        create table charge (
+          landing_id bigint primary key references landing,
+          section_id bigint not null,
+          landed_on date not null,
+          season_id bigint not null,
+          quota_id bigint not null,
+          dry_tonnes numeric(12, 6) not null check (dry_tonnes >= 0),
+          foreign key (quota_id, section_id, season_id)
+            references quota_section (quota_id, section_id, season_id));
+        create index charge_by_quota on charge (quota_id, landing_id) include (dry_tonnes)
+        """,
+    ),
+    db_rules.on_update("landing_is_final", "landing", "false"),
+    db_rules.on_delete("landing_is_kept", "landing", "false"),
+    db_rules.on_delete("charge_is_kept", "charge", "false"),
+    db_rules.on_insert(
+      "landing_is_licensed",
+      "landing",
+      """
+        exists (
+          select 1 from license
+          where harvester_id = new.harvester_id and section_id = new.section_id
+            and revoked_at is null and new.landed_on between valid_from and valid_until)
+        """,
+    ),
+    db_rules.on_insert(
+      "landing_is_charged",
+      "landing",
+      """
+        exists (
+          select 1 from charge
+          where landing_id = new.id and quota_id = new.quota_id and dry_tonnes = new.dry_tonnes)
+        """,
+    ),
+    db_rules.on_insert(
+      "landing_fits_quota",
+      "landing",
+      "exists (select 1 from quota where id = new.quota_id and used_tonnes <= cap_tonnes)",
+    ),
+    db_rules.always(
+      "quota_adds_up",
+      "quota",
+      "used_tonnes = (select coalesce(sum(dry_tonnes), 0) from charge where quota_id = quota.id)",
+    ),
+    db_rules.on_update(
+      "season_keeps_its_landings",
+      "season",
+      """
+        not exists (
+          select 1 from charge
+          where season_id = new.id and dry_tonnes > 0
+            and landed_on not between new.starts_on and new.ends_on)
+        """,
+      message: "That would leave a landing outside its season.",
+    ),
   ]
 }

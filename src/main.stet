@@ -11,6 +11,7 @@ import server/http
 import ./access
 import ./accounts
 import ./database
+import ./landings
 import ./licenses
 import ./quotas
 import ./seasons
@@ -25,6 +26,7 @@ fn add_routes(edit router: http.Router<Text>) {
   licenses.add_routes(edit router)
   quotas.add_routes(edit router)
   standings.add_routes(edit router)
+  landings.add_routes(edit router)
   router.health("/healthz", () => true)
 }
 

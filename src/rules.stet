@@ -1,5 +1,6 @@
 // Decides whether a section is open, and whether a landing is accepted. It uses no database:
 // standings.stet finds the facts.
+import error
 import json { Json }
 import sql { Row }
 import time { Date }
@@ -7,7 +8,7 @@ import ./balance { Balance }
 import ./weights { DryWeight, WaterFraction, WetWeight, dry_weight }
 
 // If several apply, the first is given.
-pub table Refusal | status: u16 | reason: Literal {
+pub table Refusal | status: u16 | reason: error.Sentence {
   empty_load      | 400         | "A landing has to weigh something."
   future_date     | 400         | "A landing can't be dated after today."
   not_licensed    | 403         | "You have no license for that section on that date."
@@ -30,7 +31,7 @@ pub data Load is Json, Row {
 pub fn Load.dry_tonnes(self) -> DryWeight { dry_weight(@wet_kg, @water_fraction) }
 
 // What a load counts against.
-pub data Charge is Row { quota_id: Int, season_id: Int, dry_tonnes: DryWeight }
+pub data Charge is Json, Row { quota_id: Int, season_id: Int, dry_tonnes: DryWeight }
 
 pub data Quota { id: Int, balance: Balance }
 

@@ -8,7 +8,7 @@ import server/test_db
 import ./access { Role }
 import ./database
 import ./main
-import ./weights { Tonnes }
+import ./weights { Kilograms, Tonnes }
 
 const admin_token: Str = "the admin's token for tests"
 
@@ -64,4 +64,49 @@ pub fn post_license(
 pub fn post_quota(manager: TestClient, season_id: Int, section_ids: [Int], cap: Tonnes) -> Reply {
   body = json.object().put("name", "Kelp").put("season_id", season_id).put("cap_tonnes", cap)
   manager.post("/quotas", body.put("section_ids", section_ids).finish())
+}
+
+// Half of the load is water.
+pub fn post_landing(
+  harvester: TestClient,
+  section_id: Int,
+  dry: Tonnes,
+  on: Str = "2027-03-01",
+) -> Reply {
+  body = json.object().put("section_id", section_id).put("landed_on", on)
+  wet_kg = Kilograms.units(dry.units * 2)
+  harvester.post("/landings", body.put("wet_kg", wet_kg).put("water_fraction", 0.5).finish())
+}
+
+// Seasons 1 to 5 are the years 2025 to 2029. In each, the sections Skerry and Voe share a quota of
+// 10 tonnes, whose id is the season's. Ann and Bo are licensed for both, and Max is the manager.
+pub data Shore {
+  max: TestClient,
+  ann: Person,
+  bo: Person,
+  skerry: Int,
+  voe: Int,
+  quota: Int = 3,  // This season's.
+}
+
+pub fn with_shore(scene: fn(Shore)) {
+  with_server(() => {
+    max = add_person("max", :manager).client
+    (ann, bo) = (add_person("ann", :harvester), add_person("bo", :harvester))
+    (skerry, voe) = (new_section(max, "Skerry"), new_section(max, "Voe"))
+    for year in 2025..=2029 {
+      season = post_season(max, "{year}-01-01", "{year}-12-31").int_at("id")
+      expect post_quota(max, season, [skerry, voe], 10).int_at("id") == season
+    }
+
+    for harvester_id in [ann.id, bo.id] {
+      for section_id in [skerry, voe] { _ = post_license(max, harvester_id, section_id) }
+    }
+
+    scene(Shore { max, ann, bo, skerry, voe })
+  })
+}
+
+pub fn Shore.used(self, quota: Int = 3) -> Tonnes {
+  json.decode<Tonnes>(@max.get("/quotas/{quota}").json_at("used_tonnes"))
 }

@@ -1,9 +1,9 @@
 // The one query that tells a harvester which of their licensed sections are open, and how much
-// quota remains.
+// quota remains. A declaration is judged on the same query, so the two can't disagree.
 import json { Json }
 import sql { Row }
 import time { Date }
-import server/db { Page }
+import server/db { Page, Tx }
 import server/http
 import server/verbs { Verbs }
 import ./access { Harvester }
@@ -49,6 +49,12 @@ fn licensed_sections(harvester: Harvester, day: Date) -> sql.Rows<LicensedSectio
       where license.section_id = section.id and license.revoked_at is null
         and {day} between license.valid_from and license.valid_until)
     """
+}
+
+// Returns none if the harvester has no license for the section on that day.
+pub fn find(edit tx: Tx, harvester: Harvester, section_id: Int, day: Date) -> Standing? {
+  rows = licensed_sections(harvester, day).where("section_id = {section_id}")
+  tx.one<LicensedSection>("select * from {rows} licensed").map(section => section.standing())
 }
 
 data SectionView {

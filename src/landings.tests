@@ -1,0 +1,99 @@
+import keys
+import tasks
+import server/scenarios
+import ./scene { add_person, post_landing, post_license, with_shore }
+
+with scenarios
+with keys.Keys, KeyChecks = scene.server_keys()
+
+test "a landing's dry weight is charged to the quota that its sections share" {
+  with_shore(shore => {
+    landed = shore.ann.client.post(
+      "/landings",
+      """
+        \{"section_id":{shore.skerry},"landed_on":"2027-03-01","wet_kg":1250.5,"water_fraction":0.82}
+        """,
+    )
+    expect landed.status() == 201 and landed.json_at("original.dry_tonnes") == "0.225090"
+    expect post_landing(shore.bo.client, shore.voe, 1).status() == 201
+
+    expect shore.used() == 1.22509
+    expect shore.ann.client.get("/me/sections").json_at("items.1.remaining_tonnes") == "8.774910"
+  })
+}
+
+test "a refused landing says why, and is charged nothing" {
+  with_shore(shore => {
+    (ann, cy) = (shore.ann.client, add_person("cy", :harvester))
+    expect post_landing(shore.max, shore.skerry, 1).text_at("code") == "wrong_role"
+    expect post_landing(cy.client, shore.skerry, 1).text_at("code") == "not_licensed"
+    expect post_landing(ann, 999, 1).status() == 403
+    expect post_landing(ann, shore.skerry, 0).text_at("code") == "empty_load"
+    expect post_landing(ann, shore.skerry, 1, "2027-03-02").text_at("code") == "future_date"
+    expect post_landing(ann, shore.skerry, 1, "2024-12-31").text_at("code") == "out_of_season"
+    expect post_landing(ann, shore.skerry, 10.000001).text_at("code") == "over_quota"
+
+    license = post_license(shore.max, cy.id, shore.skerry).int_at("id")
+    _ = shore.max.post("/licenses/{license}/revoke", "")
+    expect post_landing(cy.client, shore.skerry, 1, "2027-02-01").text_at("code") == "not_licensed"
+    expect shore.used() == 0
+  })
+}
+
+test "a weight or a fraction that makes no sense is refused, and not rounded" {
+  with_shore(shore => {
+    for (wet, water) in [
+      ("-1", "0.5"),
+      ("1.0001", "0.5"),
+      ("1e30", "0.5"),
+      ("1", "1"),
+      ("1", "-0.1"),
+      ("1", "0.00001"),
+    ] {
+      expect shore.ann.client.post(
+        "/landings",
+        """
+          \{"section_id":{shore.skerry},"landed_on":"2027-03-01","wet_kg":{wet},"water_fraction":{water}}
+          """,
+      ).status() == 400
+    }
+  })
+}
+
+test "declarations that arrive together never take more than the quota" {
+  with_shore(shore => {
+    (clients, sections) = ([shore.ann.client, shore.bo.client], [shore.skerry, shore.voe])
+    statuses = tasks.map_index(8, i => post_landing(clients[i % 2], sections[i / 4], 3).status())
+    expect statuses.sorted() == [201, 201, 201, 409, 409, 409, 409, 409]
+    expect shore.used() == 9
+  })
+}
+
+test "a retry is charged once, whatever went wrong with the first try" {
+  set_time_limit(5m)
+  with_shore(shore => {
+    ann = shore.ann.client.with_header("idempotency-key", "load 1")
+    _ = simulate(() => post_landing(ann, shore.skerry, 3))
+    expect scenarios.becomes_true(5m, () => post_landing(ann, shore.skerry, 3).end is :status(201))
+    expect shore.used() == 3
+  })
+}
+
+test "a landing keeps its quota and its season" {
+  with_shore(shore => {
+    _ = post_landing(shore.ann.client, shore.skerry, 3)
+    expect shore.max.delete("/quotas/{shore.quota}").status() == 409
+    expect shore.max.patch("/seasons/3", `{"ends_on":"2027-02-28"}`).status() == 409
+    expect shore.max.patch("/seasons/3", `{"starts_on":"2027-03-02"}`).status() == 409
+    expect shore.max.patch("/seasons/3", `{"ends_on":"2027-03-01"}`).status() == 200
+  })
+}
+
+test "a cap that's cut to below what's been used closes its sections" {
+  with_shore(shore => {
+    _ = post_landing(shore.ann.client, shore.skerry, 3)
+    cut = shore.max.patch("/quotas/{shore.quota}", `{"cap_tonnes":2}`)
+    expect cut.json_at("is_overdrawn") == "true" and cut.json_at("remaining_tonnes") == "-1.000000"
+    expect post_landing(shore.bo.client, shore.voe, 0.000001).text_at("code") == "quota_spent"
+  })
+}
