@@ -216,6 +216,13 @@ Charges is tables.Shared {
   fixed = ["landing_id"]
 }
 
+pub data Cut is Row { section_id: Int, season_id: Int }
+
+// Any harvester's cut makes a section rest, so these are everyone's, without who or how much.
+pub fn cuts() -> sql.Rows<Cut> {
+  "select section_id, season_id from {Charges.rows()} where dry_tonnes > 0"
+}
+
 // package.stet lets only ledger.stet call these.
 pub fn charges_for_ledger() -> sql.Writable<Charges, sql.Everyone> { Charges.rows() }
 pub fn quotas_for_ledger() -> sql.Writable<Quotas, sql.Everyone> { Quotas.rows() }

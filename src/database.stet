@@ -158,5 +158,21 @@ pub Migrations is db.Schema {
         """,
       message: "That would leave a landing outside its season.",
     ),
+    db.step(
+      "index_cuts",
+      "create index charge_by_section on charge (section_id, season_id) where dry_tonnes > 0",
+    ),
+    db_rules.on_insert(
+      "landing_keeps_rest",
+      "landing",
+      """
+        not exists (
+          select 1 from section join charge on charge.section_id = section.id
+          where section.id = new.section_id and charge.dry_tonnes > 0
+            and charge.season_id <> new.season_id
+            and charge.season_id between new.season_id - section.fallow_seasons
+              and new.season_id + section.fallow_seasons)
+        """,
+    ),
   ]
 }

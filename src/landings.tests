@@ -97,3 +97,44 @@ test "a cap that's cut to below what's been used closes its sections" {
     expect post_landing(shore.bo.client, shore.voe, 0.000001).text_at("code") == "quota_spent"
   })
 }
+
+test "a cut rests its section for everyone, from the next season until the fallow period is over" {
+  with_shore(shore => {
+    (ann, bo) = (shore.ann.client, shore.bo.client)
+    shore.set_fallow(shore.skerry, 2)
+    expect post_landing(ann, shore.skerry, 1, "2025-01-01").status() == 201
+    expect post_landing(bo, shore.skerry, 1, "2025-12-31").status() == 201
+
+    expect post_landing(bo, shore.skerry, 1, "2026-01-01").text_at("code") == "resting"
+    expect post_landing(bo, shore.skerry, 1).text_at("code") == "resting"
+    expect post_landing(bo, shore.voe, 1).status() == 201
+
+    shown = bo.get("/me/sections")
+    expect shown.text_at("items.0.closed_because") == "resting"
+    expect shown.int_at("items.0.rests_through_season_id") == 3
+    expect bo.get("/me/sections?on=2028-01-01").json_at("items.0.is_open") == "true"
+
+    shore.set_fallow(shore.skerry, 1)
+    expect post_landing(bo, shore.skerry, 1).status() == 201
+  })
+}
+
+test "a rest can't be dodged by declaring the later season first" {
+  with_shore(shore => {
+    ann = shore.ann.client
+    shore.set_fallow(shore.skerry, 1)
+    expect post_landing(ann, shore.skerry, 1).status() == 201
+    expect post_landing(ann, shore.skerry, 1, "2026-12-31").text_at("code") == "cut_since"
+    expect post_landing(ann, shore.skerry, 1, "2025-12-31").status() == 201
+  })
+}
+
+// These are charged to different quotas, so only the rest stands between them.
+test "of two cuts in neighboring seasons that are declared together, one is refused" {
+  with_shore(shore => {
+    shore.set_fallow(shore.skerry, 1)
+    (clients, days) = ([shore.ann.client, shore.bo.client], ["2026-12-31", "2027-01-01"])
+    statuses = tasks.map_index(2, i => post_landing(clients[i], shore.skerry, 1, days[i]).status())
+    expect statuses.sorted() == [201, 409]
+  })
+}

@@ -5,6 +5,7 @@ import json { Json }
 import sql { Row }
 import time { Date }
 import ./balance { Balance }
+import ./fields { FallowSeasons }
 import ./weights { DryWeight, WaterFraction, WetWeight, dry_weight }
 
 // If several apply, the first is given.
@@ -13,6 +14,8 @@ pub table Refusal | status: u16 | reason: error.Sentence {
   future_date     | 400         | "A landing can't be dated after today."
   not_licensed    | 403         | "You have no license for that section on that date."
   out_of_season   | 409         | "That date isn't in a season."
+  resting         | 409         | "That section is resting in that season."
+  cut_since       | 409         | "That section has been cut since, in a season that this would make a rest."
   no_quota        | 409         | "That section has no quota in that season."
   quota_spent     | 409         | "Nothing is left of that section's quota."
   over_quota      | 409         | "That's more than is left of that section's quota."
@@ -33,14 +36,40 @@ pub fn Load.dry_tonnes(self) -> DryWeight { dry_weight(@wet_kg, @water_fraction)
 // What a load counts against.
 pub data Charge is Json, Row { quota_id: Int, season_id: Int, dry_tonnes: DryWeight }
 
+// Seasons are numbered in order, with no gaps.
+pub type SeasonId = Int where 1 <= it < 1 << 31
+
 pub data Quota { id: Int, balance: Balance }
 
 // What's known of a licensed section on one day.
-pub data Standing { season_id: Int?, quota: Quota? }
+pub data Standing {
+  season_id: SeasonId?,
+  quota: Quota?,
+  fallow_seasons: FallowSeasons,
+  cut_in: List<SeasonId>,  // Every season in which anyone has cut it, even one after that day.
+}
+
+// Returns the last season of the rest that the section is in, or none if it isn't resting.
+pub fn Standing.rests_through(self) -> Int? {
+  claim (result is not none) == is_resting(self)
+
+  season_id = try @season_id
+  last_cut = try @cut_in.filter(cut => cut < season_id).max()
+  through = last_cut + @fallow_seasons
+  if season_id <= through { through } else { none }
+}
+
+// A late declaration mustn't put a rest where a landing has already been accepted. Otherwise a
+// harvester could cut in two seasons running, by declaring the second first.
+fn Standing.is_cut_since(self, season_id: SeasonId) -> Bool {
+  @cut_in.any(cut => season_id < cut <= season_id + @fallow_seasons)
+}
 
 // Returns the season and the quota that a landing would be charged to, or fails if it's closed.
 fn Standing.opening(self) -> (Int, Quota) {
   season_id = @season_id else fail Refusal.out_of_season
+  if @rests_through() is not none { fail Refusal.resting }
+  if @is_cut_since(season_id) { fail Refusal.cut_since }
   quota = @quota else fail Refusal.no_quota
   if quota.balance.remaining() <= 0 { fail Refusal.quota_spent }
   (season_id, quota)
@@ -49,7 +78,7 @@ fn Standing.opening(self) -> (Int, Quota) {
 // Returns why the section is closed, or none if it's open.
 pub fn Standing.closure(self) -> Refusal? {
   // It's open just when it would take the smallest load.
-  claim (result is none) == has_room(self, grams: 1)
+  claim (result is none) == (is_rested(self) and has_room(self, grams: 1))
 
   _ = @opening() catch refusal { return refusal }
   none
@@ -62,6 +91,7 @@ pub fn accept(load: Load, licensed: Standing?, today: Date) -> Charge {
     == (load.wet_kg > 0
       and load.landed_on <= today
       and licensed is some(standing)
+      and is_rested(standing)
       and has_room(standing, dry_weight(load.wet_kg, load.water_fraction).units))
 
   // The whole dry weight goes to the section's own quota, and never overdraws it.
@@ -74,6 +104,9 @@ pub fn accept(load: Load, licensed: Standing?, today: Date) -> Charge {
       and quota.balance.used_tonnes + result.dry_tonnes <= quota.balance.cap_tonnes
   }
 
+  // Nothing is taken from a resting section.
+  claim if licensed is some(standing) and is_resting(standing) { fails }
+
   if load.wet_kg == 0 { fail Refusal.empty_load }
   if load.landed_on > today { fail Refusal.future_date }
   (season_id, quota) = (licensed else fail Refusal.not_licensed).opening()
@@ -81,6 +114,19 @@ pub fn accept(load: Load, licensed: Standing?, today: Date) -> Charge {
   dry_tonnes = load.dry_tonnes()
   if dry_tonnes > quota.balance.remaining() { fail Refusal.over_quota }
   Charge { quota_id: quota.id, season_id, dry_tonnes }
+}
+
+// It was cut in one of the `fallow_seasons` before this one.
+spec fn is_resting(standing: Standing) -> Bool {
+  standing.season_id is some(season)
+    and any cut in standing.cut_in { 1 <= season - cut <= standing.fallow_seasons }
+}
+
+// A cut in this season would have a full rest between it and each cut in another.
+spec fn is_rested(standing: Standing) -> Bool {
+  standing.season_id is some(season) and every cut in standing.cut_in {
+    cut == season or (season - cut).abs() > standing.fallow_seasons
+  }
 }
 
 spec fn has_room(standing: Standing, grams: Int) -> Bool {

@@ -11,6 +11,8 @@ fn load_of(wet_kg: WetWeight) -> Load {
 fn having_used(used_tonnes: Tonnes) -> Standing {
   Standing {
     season_id: 5,
+    fallow_seasons: 2,
+    cut_in: [],
     quota: Quota { id: 7, balance: Balance { cap_tonnes: 10, used_tonnes } },
   }
 }
@@ -31,3 +33,14 @@ test "each refusal says why" {
   expect accept(load, Standing { ..standing, season_id: none }, today) fails :out_of_season
   expect accept(load, Standing { ..standing, quota: none }, today) fails :no_quota
 }
+
+fn cut_in(seasons: List<SeasonId>) -> Standing { Standing { ..having_used(0), cut_in: seasons } }
+
+expect cut_in([2]).closure() is none
+expect cut_in([3]).closure() == :resting and cut_in([3]).rests_through() == 5
+expect cut_in([4, 1, 3]).rests_through() == 6
+expect cut_in([5]).closure() is none
+expect cut_in([5, 4]).closure() == :resting
+expect cut_in([7]).closure() == :cut_since and cut_in([7]).rests_through() is none
+expect cut_in([8]).closure() is none
+expect Standing { ..cut_in([4, 5, 6]), fallow_seasons: 0 }.closure() is none

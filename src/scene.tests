@@ -110,3 +110,8 @@ pub fn with_shore(scene: fn(Shore)) {
 pub fn Shore.used(self, quota: Int = 3) -> Tonnes {
   json.decode<Tonnes>(@max.get("/quotas/{quota}").json_at("used_tonnes"))
 }
+
+pub fn Shore.set_fallow(self, section_id: Int, seasons: Int) {
+  body = json.object().put("fallow_seasons", seasons).finish()
+  expect @max.patch("/sections/{section_id}", body).status() == 200
+}

@@ -8,8 +8,8 @@ import server/http
 import server/verbs { Verbs }
 import ./access { Harvester }
 import ./balance { Balance }
-import ./fields { Paging }
-import ./rules { Quota, Refusal, Standing }
+import ./fields { FallowSeasons, Paging }
+import ./rules { Quota, Refusal, SeasonId, Standing }
 import ./shore_time
 import ./weights { Cap, Tonnes }
 
@@ -20,7 +20,9 @@ pub fn add_routes(edit router: http.Router<Text>) {
 data LicensedSection is Row {
   section_id: Int,
   name: Text,
-  season_id: Int?,
+  fallow_seasons: FallowSeasons,
+  cut_in: List<SeasonId>,
+  season_id: SeasonId?,
   quota_id: Int?,
   cap_tonnes: Cap?,
   used_tonnes: Tonnes?,
@@ -32,13 +34,25 @@ fn LicensedSection.quota(self) -> Quota? {
 }
 
 fn LicensedSection.standing(self) -> Standing {
-  Standing { season_id: @season_id, quota: @quota() }
+  Standing {
+    season_id: @season_id,
+    quota: @quota(),
+    fallow_seasons: @fallow_seasons,
+    cut_in: @cut_in,
+  }
 }
 
+// `cut_in` looks for one cut in each season, so it doesn't slow down as landings pile up.
 fn licensed_sections(harvester: Harvester, day: Date) -> sql.Rows<LicensedSection> {
   """
-    select section.id as section_id, section.name, season.id as season_id,
-      quota.id as quota_id, quota.cap_tonnes, quota.used_tonnes
+    select section.id as section_id, section.name, section.fallow_seasons, season.id as season_id,
+      quota.id as quota_id, quota.cap_tonnes, quota.used_tonnes,
+      array(
+        select each_season.id from {access.seasons()} each_season
+        cross join lateral (
+          select 1 from {access.cuts()} cut
+          where cut.section_id = section.id and cut.season_id = each_season.id limit 1) one_cut
+      ) as cut_in
     from {access.sections()}
     left join {access.seasons()} on {day} between season.starts_on and season.ends_on
     left join {access.quota_sections()}
@@ -62,6 +76,7 @@ data SectionView {
   name: Text,
   is_open: Bool,
   closed_because: Refusal?,
+  rests_through_season_id: Int?,
   season_id: Int?,
   quota_id: Int?,
   remaining_tonnes: Tonnes?,
@@ -70,15 +85,17 @@ data SectionView {
 SectionView is Json { writes_null = true }
 
 fn LicensedSection.view(self) -> SectionView {
-  closure = @standing().closure()
+  standing = @standing()
+  closure = standing.closure()
   SectionView {
     section_id: @section_id,
     name: @name,
     is_open: closure is none,
     closed_because: closure,
+    rests_through_season_id: standing.rests_through(),
     season_id: @season_id,
     quota_id: @quota_id,
-    remaining_tonnes: @quota().map(quota => quota.balance.remaining()),
+    remaining_tonnes: standing.quota.map(quota => quota.balance.remaining()),
   }
 }
 
