@@ -64,6 +64,17 @@ pub Harvester is verbs.Caller<Text> {
   }
 }
 
+pub check Inspector { pub readonly id: Int }
+
+pub Inspector is verbs.Caller<Text> {
+  checks = roles_other_than(:inspector)
+
+  fn admit(take by: SignedIn<Text>, _given: (), edit _tx: NoDatabase) -> Inspector {
+    refuse_unless(by, :inspector)
+    Inspector { id: account_id(by) }
+  }
+}
+
 pub check Manager { pub readonly id: Int }
 
 pub Manager is verbs.Caller<Text> {
@@ -209,6 +220,13 @@ pub fn Harvester.landings(self) -> sql.Writable<Landings, sql.Everyone> {
   Landings.rows().restrict_to("harvester_id = {@id}")
 }
 
+pub fn Inspector.landings(self) -> sql.Rows<Landings> { Landings.rows().read_only() }
+
+pub fn visible_landings(user: User) -> sql.Rows<Landings> {
+  all = Landings.rows().read_only()
+  if user.is_official() { all } else { all.where("harvester_id = {user.id}") }
+}
+
 pub type Charges {}
 
 Charges is tables.Shared {
@@ -226,3 +244,22 @@ pub fn cuts() -> sql.Rows<Cut> {
 // package.stet lets only ledger.stet call these.
 pub fn charges_for_ledger() -> sql.Writable<Charges, sql.Everyone> { Charges.rows() }
 pub fn quotas_for_ledger() -> sql.Writable<Quotas, sql.Everyone> { Quotas.rows() }
+
+// ## Corrections
+
+pub type Corrections {}
+Corrections is tables.Shared { name = "correction" }
+
+pub Corrections is row_ids.Table {
+  Key = Int
+  fn column() -> row_ids.Column { Corrections.whole().ids_in("id") }
+}
+
+pub fn Inspector.corrections(self) -> sql.Writable<Corrections, sql.Everyone> { Corrections.rows() }
+
+// They're seen by whoever sees their landing.
+pub fn visible_corrections(user: User) -> sql.Rows<Corrections> {
+  Corrections.rows()
+    .read_only()
+    .where("landing_id in (select landing.id from {visible_landings(user)})")
+}

@@ -174,5 +174,48 @@ pub Migrations is db.Schema {
               and new.season_id + section.fallow_seasons)
         """,
     ),
+    db.step(
+      "create_correction",
+      """
+        create table correction (
+          id bigserial primary key,
+          landing_id bigint not null references landing,
+          inspector_id bigint not null references account,
+          corrected_at timestamptz not null default now(),
+          reason text not null,
+          overdraws boolean not null,
+          section_id bigint not null,
+          landed_on date not null,
+          wet_kg numeric(12, 3) not null check (wet_kg >= 0),
+          water_fraction numeric(4, 4) not null check (water_fraction >= 0),
+          season_id bigint not null,
+          quota_id bigint not null,
+          dry_tonnes numeric(12, 6) not null
+            check (dry_tonnes * 1000000 = ceil(wet_kg * 1000 * (1 - water_fraction))),
+          foreign key (quota_id, section_id, season_id)
+            references quota_section (quota_id, section_id, season_id));
+        create index correction_by_landing on correction (landing_id, id)
+        """,
+    ),
+    db_rules.on_update("correction_is_final", "correction", "false"),
+    db_rules.on_delete("correction_is_kept", "correction", "false"),
+    db_rules.on_insert(
+      "correction_is_by_inspector",
+      "correction",
+      "exists (select 1 from account where id = new.inspector_id and role = 'inspector')",
+    ),
+    db_rules.always(
+      "charge_follows_the_record",
+      "charge",
+      """
+        coalesce(
+          (select (c.section_id, c.landed_on, c.quota_id, c.dry_tonnes)
+              = (charge.section_id, charge.landed_on, charge.quota_id, charge.dry_tonnes)
+            from correction c where c.landing_id = charge.landing_id order by c.id desc limit 1),
+          (select (l.section_id, l.landed_on, l.quota_id, l.dry_tonnes)
+              = (charge.section_id, charge.landed_on, charge.quota_id, charge.dry_tonnes)
+            from landing l where l.id = charge.landing_id))
+        """,
+    ),
   ]
 }

@@ -1,5 +1,4 @@
 // Harvesters declare landings. A refused one leaves no record.
-import error
 import json { Json }
 import sql { Row }
 import server/db { Tx }
@@ -20,7 +19,7 @@ data Landing is Json, Row { id: Int, harvester_id: Int, declared_at: Moment, ori
 fn declare(harvester: Harvester, edit tx: Tx, load: Load) -> Created<Landing> {
   standing = standings.find(edit tx, harvester, load.section_id, load.landed_on)
   charge = rules.accept(load, standing, shore_time.today()) catch refusal {
-    fail error.new(refusal.status, refusal.reason, code: "{refusal}")
+    fail refusal.as_error()
   }
 
   landing = row.required(tx.execute_one<Landing>("""

@@ -4,8 +4,10 @@ import format { Flat }
 import json { Json }
 import sql { Row }
 import server/db { Tx }
-import ./access
-import ./rules { Charge, Load }
+import server/row
+import ./access { Inspector }
+import ./adjustment
+import ./rules { Charge, Load, Quota }
 
 // A load with its charge, as it's stored and shown.
 pub data Entry is Json, Row { load: Flat<Load>, charge: Flat<Charge> }
@@ -22,4 +24,36 @@ pub fn add_charge(edit tx: Tx, landing_id: Int, entry: Entry) {
     update {access.quotas_for_ledger()} set used_tonnes = used_tonnes + {charge.dry_tonnes}
     where id = {charge.quota_id}
     """)
+}
+
+// Returns true if the change overdraws a quota. It takes an Inspector so that no other route can
+// call it.
+pub fn replace_charge(
+  edit tx: Tx,
+  _: Inspector,
+  landing_id: Int,
+  before: Charge,
+  entry: Entry,
+) -> Bool {
+  (load, after) = (entry.load.value, entry.charge.value)
+  tx.must_change("""
+    update {access.charges_for_ledger()}
+    set section_id = {load.section_id}, landed_on = {load.landed_on},
+      season_id = {after.season_id}, quota_id = {after.quota_id}, dry_tonnes = {after.dry_tonnes}
+    where landing_id = {landing_id}
+    """)
+
+  // They're locked in order of id, so that two corrections can't deadlock.
+  var quota_ids = [before.quota_id, after.quota_id].sorted(), overdraws = false
+  quota_ids.dedup()
+  for id in quota_ids {
+    quota = row.required(tx.find_for_update<Quota>(access.quotas_for_ledger(), id))
+    adjusted = adjustment.adjust(quota, before, after)
+    tx.must_change(
+      "update {access.quotas_for_ledger()} set used_tonnes = {adjusted.used_tonnes} where id = {id}"
+    )
+    if adjusted.overdraws { overdraws = true }
+  }
+
+  overdraws
 }

@@ -10,6 +10,7 @@ import server/db { Db }
 import server/http
 import ./access
 import ./accounts
+import ./corrections
 import ./database
 import ./landings
 import ./licenses
@@ -27,6 +28,7 @@ fn add_routes(edit router: http.Router<Text>) {
   quotas.add_routes(edit router)
   standings.add_routes(edit router)
   landings.add_routes(edit router)
+  corrections.add_routes(edit router)
   router.health("/healthz", () => true)
 }
 

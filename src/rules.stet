@@ -23,6 +23,8 @@ pub table Refusal | status: u16 | reason: error.Sentence {
 
 pub Refusal is Json
 
+pub fn Refusal.as_error(self) -> error.Error { error.new(@status, @reason, code: "{self}") }
+
 // What a harvester declares, or an inspector finds.
 pub data Load is Json, Row {
   section_id: Int,
@@ -39,7 +41,7 @@ pub data Charge is Json, Row { quota_id: Int, season_id: Int, dry_tonnes: DryWei
 // Seasons are numbered in order, with no gaps.
 pub type SeasonId = Int where 1 <= it < 1 << 31
 
-pub data Quota { id: Int, balance: Balance }
+pub data Quota is Row { id: Int, balance: Balance }
 
 // What's known of a licensed section on one day.
 pub data Standing {

@@ -78,10 +78,20 @@ pub fn post_landing(
   harvester.post("/landings", body.put("wet_kg", wet_kg).put("water_fraction", 0.5).finish())
 }
 
+// `findings` is the JSON members that go beside the reason.
+pub fn post_correction(inspector: TestClient, landing_id: Int, findings: Str) -> Reply {
+  inspector.post(
+    "/landings/{landing_id}/corrections",
+    `{"reason":"Weighed again",` + findings + "}",
+  )
+}
+
 // Seasons 1 to 5 are the years 2025 to 2029. In each, the sections Skerry and Voe share a quota of
-// 10 tonnes, whose id is the season's. Ann and Bo are licensed for both, and Max is the manager.
+// 10 tonnes, whose id is the season's. Ann and Bo are licensed for both, Max is the manager, and
+// Ida the inspector.
 pub data Shore {
   max: TestClient,
+  ida: TestClient,
   ann: Person,
   bo: Person,
   skerry: Int,
@@ -91,7 +101,7 @@ pub data Shore {
 
 pub fn with_shore(scene: fn(Shore)) {
   with_server(() => {
-    max = add_person("max", :manager).client
+    (max, ida) = (add_person("max", :manager).client, add_person("ida", :inspector).client)
     (ann, bo) = (add_person("ann", :harvester), add_person("bo", :harvester))
     (skerry, voe) = (new_section(max, "Skerry"), new_section(max, "Voe"))
     for year in 2025..=2029 {
@@ -103,7 +113,7 @@ pub fn with_shore(scene: fn(Shore)) {
       for section_id in [skerry, voe] { _ = post_license(max, harvester_id, section_id) }
     }
 
-    scene(Shore { max, ann, bo, skerry, voe })
+    scene(Shore { max, ida, ann, bo, skerry, voe })
   })
 }
 

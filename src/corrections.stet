@@ -1,0 +1,111 @@
+// Inspectors correct accepted landings. A correction is a new row, so the original and each earlier
+// correction stay as they were.
+import error
+import format { Flat }
+import json { Json }
+import sql { Row }
+import time { Date }
+import server/db { Page, Tx }
+import server/http { Created }
+import server/row
+import server/row_ids { Id }
+import server/verbs { Verbs }
+import ./access { Corrections, Inspector, User }
+import ./fields { Paging }
+import ./ledger { Entry }
+import ./rules { Charge, Load, Refusal }
+import ./shore_time
+import ./weights { WaterFraction, WetWeight }
+
+pub fn add_routes(edit router: http.Router<Text>) {
+  router.read("GET /corrections", list_corrections)
+  router.change("POST /landings/:id/corrections", correct)
+}
+
+pub data Correction is Json, Row {
+  id: Id<Corrections>,
+  landing_id: Int,
+  inspector_id: Int,
+  corrected_at: Moment,
+  reason: Text,
+  corrected: Entry,
+  overdraws: Bool,
+}
+
+data Filter is http.Query { overdraws: Bool? }
+
+fn list_corrections(user: User, filter: Filter, paging: Paging) -> Page<Correction> {
+  var rows = access.visible_corrections(user)
+  if filter.overdraws is some(wanted) { rows = rows.where("overdraws = {wanted}") }
+  db.page<Correction>(rows, "id", paging.page())
+}
+
+type Reason = Text
+  where it.char_count() <= 2000 and not it.is_blank(), "must have 1 to 2,000 characters"
+
+// A field that's left out stays as it is now. A wet weight of 0 voids the landing.
+data Findings {
+  reason: Reason,
+  section_id: Int?,
+  landed_on: Date?,
+  wet_kg: WetWeight?,
+  water_fraction: WaterFraction?,
+}
+
+Findings is Json { null_is_none = false }
+
+fn Findings.applied_to(self, load: Load) -> Load {
+  Load {
+    section_id: @section_id else load.section_id,
+    landed_on: @landed_on else load.landed_on,
+    wet_kg: @wet_kg else load.wet_kg,
+    water_fraction: @water_fraction else load.water_fraction,
+  }
+}
+
+// A correction records what happened, so no license, rest or cap stands in its way.
+fn correct(inspector: Inspector, edit tx: Tx, id: Int, findings: Findings) -> Created<Correction> {
+  before = current_entry(edit tx, inspector, id)
+  load = findings.applied_to(before.load.value)
+  if load == before.load.value {
+    fail error.conflict("The landing already has those figures.", code: "nothing_changed")
+  }
+
+  if load.landed_on != before.load.value.landed_on and load.landed_on > shore_time.today() {
+    fail Refusal.future_date.as_error()
+  }
+
+  charge = find_charge(edit tx, load)
+  after = Entry { load: Flat(load), charge: Flat(charge) }
+  overdraws = ledger.replace_charge(edit tx, inspector, id, before.charge.value, after)
+
+  Created(row.required(tx.execute_one<Correction>("""
+    insert into {inspector.corrections()}
+      (landing_id, inspector_id, reason, overdraws,
+        section_id, landed_on, wet_kg, water_fraction, season_id, quota_id, dry_tonnes)
+    values ({id}, {inspector.id}, {findings.reason}, {overdraws},
+      {load.section_id}, {load.landed_on}, {load.wet_kg}, {load.water_fraction},
+      {charge.season_id}, {charge.quota_id}, {charge.dry_tonnes})
+    returning *
+    """)))
+}
+
+fn current_entry(edit tx: Tx, inspector: Inspector, id: Int) -> Entry {
+  original = error.found(tx.one<Entry>("select * from {inspector.landings()} where id = {id}"))
+  latest = tx.one<Entry>(
+    "select * from {inspector.corrections()} where landing_id = {id} order by id desc limit 1"
+  )
+  latest else original
+}
+
+data Cover is Row { quota_id: Int, season_id: Int }
+
+fn find_charge(edit tx: Tx, load: Load) -> Charge {
+  cover = tx.one<Cover>("""
+    select quota_id, season_id from {access.quota_sections()}
+    join {access.seasons()} on season.id = quota_section.season_id
+    where section_id = {load.section_id} and {load.landed_on} between starts_on and ends_on
+    """)
+    else fail Refusal.no_quota.as_error()
+  Charge { quota_id: cover.quota_id, season_id: cover.season_id, dry_tonnes: load.dry_tonnes() }
+}

@@ -1,0 +1,83 @@
+import keys
+import tasks
+import server/scenarios
+import ./scene { add_person, admin, post_correction, post_landing, with_shore }
+
+with scenarios
+with keys.Keys, KeyChecks = scene.server_keys()
+
+test "only an inspector corrects a landing" {
+  with_shore(shore => {
+    id = post_landing(shore.ann.client, shore.skerry, 2).int_at("id")
+    for other in [shore.ann.client, shore.bo.client, shore.max, admin()] {
+      expect post_correction(other, id, `"wet_kg":1`).status() == 403
+    }
+
+    expect shore.used() == 2
+    expect post_correction(shore.ida, id, `"wet_kg":1000`).status() == 201
+    expect shore.used() == 0.5
+  })
+}
+
+test "a correction that overdraws a quota is recorded and flagged, and closes its sections" {
+  with_shore(shore => {
+    id = post_landing(shore.ann.client, shore.skerry, 8).int_at("id")
+    expect post_correction(shore.ida, id, `"wet_kg":20000`).json_at("overdraws") == "false"
+    expect post_correction(shore.ida, id, `"water_fraction":0.4`).json_at("overdraws") == "true"
+
+    expect shore.max.get("/quotas?is_overdrawn=true").json_at("items.0.remaining_tonnes")
+      == "-2.000000"
+    expect shore.max.get("/corrections?overdraws=true").int_at("items.size") == 1
+    expect post_landing(shore.bo.client, shore.voe, 0.001).text_at("code") == "quota_spent"
+
+    expect post_correction(shore.ida, id, `"wet_kg":10000`).json_at("overdraws") == "false"
+    expect shore.max.get("/quotas?is_overdrawn=true").int_at("items.size") == 0
+    expect post_landing(shore.bo.client, shore.voe, 4).status() == 201
+  })
+}
+
+test "a corrected date or section moves the charge and the rest, and a void ends both" {
+  with_shore(shore => {
+    for section in [shore.skerry, shore.voe] { shore.set_fallow(section, 1) }
+    id = post_landing(shore.ann.client, shore.skerry, 2).int_at("id")
+
+    _ = post_correction(shore.ida, id, `"landed_on":"2026-12-31"`)
+    expect shore.used(quota: 2) == 2 and shore.used(quota: 3) == 0
+    expect shore.ann.client.get("/me/sections").text_at("items.0.closed_because") == "resting"
+
+    _ = post_correction(shore.ida, id, "\"section_id\":{shore.voe}")
+    expect shore.ann.client.get("/me/sections").json_at("items.0.is_open") == "true"
+    expect shore.ann.client.get("/me/sections").text_at("items.1.closed_because") == "resting"
+
+    _ = post_correction(shore.ida, id, `"wet_kg":0`)
+    expect shore.used(quota: 2) == 0
+    expect shore.ann.client.get("/me/sections").json_at("items.1.is_open") == "true"
+  })
+}
+
+test "a correction needs a landing, a reason, a change and a quota to charge" {
+  with_shore(shore => {
+    (ida, id) = (shore.ida, post_landing(shore.ann.client, shore.skerry, 2).int_at("id"))
+    expect post_correction(ida, id + 1, `"wet_kg":1`).status() == 404
+    expect ida.post("/landings/{id}/corrections", `{"reason":" ","wet_kg":1}`).status() == 400
+    expect post_correction(ida, id, `"wet_kg":4000`).text_at("code") == "nothing_changed"
+    expect post_correction(ida, id, `"landed_on":"2027-03-02"`).text_at("code") == "future_date"
+    expect post_correction(ida, id, `"landed_on":"2024-12-31"`).text_at("code") == "no_quota"
+    expect post_correction(ida, id, `"section_id":999`).text_at("code") == "no_quota"
+    expect shore.used() == 2 and ida.get("/corrections").int_at("items.size") == 0
+  })
+}
+
+test "two corrections and a landing that arrive together all count" {
+  with_shore(shore => {
+    ivo = add_person("ivo", :inspector).client
+    id = post_landing(shore.ann.client, shore.skerry, 2).int_at("id")
+    statuses = tasks.map_index(3, i => match i {
+      0 => post_correction(shore.ida, id, `"wet_kg":5000`).status()
+      1 => post_correction(ivo, id, `"water_fraction":0.2`).status()
+      else => post_landing(shore.bo.client, shore.voe, 1).status()
+    })
+
+    expect statuses == [201, 201, 201] and shore.used() == 5
+  })
+}
