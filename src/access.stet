@@ -234,6 +234,11 @@ Charges is tables.Shared {
   fixed = ["landing_id"]
 }
 
+// This goes by the latest correction, if there is one.
+pub fn is_charged_to(quota_id: Int) -> sql.Where<Landings> {
+  "id in (select charge.landing_id from {Charges.rows()} where charge.quota_id = {quota_id})"
+}
+
 pub data Cut is Row { section_id: Int, season_id: Int }
 
 // Any harvester's cut makes a section rest, so these are everyone's, without who or how much.

@@ -1,19 +1,47 @@
-// Harvesters declare landings. A refused one leaves no record.
+// Harvesters declare landings, which are then shown with their corrections. A refused one leaves no
+// record.
+import error
 import json { Json }
 import sql { Row }
-import server/db { Tx }
+import server/db { Page, Tx }
 import server/http { Created }
 import server/row
 import server/verbs { Verbs }
-import ./access { Harvester }
+import ./access { Harvester, User }
+import ./corrections { Correction }
+import ./fields { Paging }
 import ./ledger { Entry }
 import ./rules { Load }
 import ./shore_time
 import ./standings
 
-pub fn add_routes(edit router: http.Router<Text>) { router.change("POST /landings", declare) }
+pub fn add_routes(edit router: http.Router<Text>) {
+  router.change("POST /landings", declare)
+  router.query("GET /landings", list_landings)
+  router.query("GET /landings/:id", show_landing)
+}
 
-data Landing is Json, Row { id: Int, harvester_id: Int, declared_at: Moment, original: Entry }
+data Declared is Row { id: Int, harvester_id: Int, declared_at: Moment, original: Entry }
+
+data Landing is Json {
+  id: Int,
+  harvester_id: Int,
+  declared_at: Moment,
+  original: Entry,
+  current: Entry,
+  corrections: List<Correction>,  // Oldest first.
+}
+
+fn Declared.with_history(self, corrections: [Correction]) -> Landing {
+  Landing {
+    id: @id,
+    harvester_id: @harvester_id,
+    declared_at: @declared_at,
+    original: @original,
+    current: corrections.last()?.corrected else @original,
+    corrections,
+  }
+}
 
 // The transaction is serializable, so the standing that it read still holds when it commits.
 fn declare(harvester: Harvester, edit tx: Tx, load: Load) -> Created<Landing> {
@@ -22,13 +50,40 @@ fn declare(harvester: Harvester, edit tx: Tx, load: Load) -> Created<Landing> {
     fail refusal.as_error()
   }
 
-  landing = row.required(tx.execute_one<Landing>("""
+  declared = row.required(tx.execute_one<Declared>("""
     insert into {harvester.landings()}
       (harvester_id, section_id, landed_on, wet_kg, water_fraction, season_id, quota_id, dry_tonnes)
     values ({harvester.id}, {load.section_id}, {load.landed_on}, {load.wet_kg},
       {load.water_fraction}, {charge.season_id}, {charge.quota_id}, {charge.dry_tonnes})
     returning *
     """))
-  ledger.add_charge(edit tx, landing.id, landing.original)
-  Created(landing)
+  ledger.add_charge(edit tx, declared.id, declared.original)
+  Created(declared.with_history([]))
+}
+
+fn show_landing(user: User, edit tx: Tx, id: Int) -> Landing {
+  declared = error.found(tx.find<Declared>(access.visible_landings(user), id))
+  declared.with_history(corrections_of(edit tx, user, [id]))
+}
+
+data Filter is http.Query { harvester_id: Int?, quota_id: Int? }
+
+fn list_landings(user: User, edit tx: Tx, filter: Filter, paging: Paging) -> Page<Landing> {
+  var rows = access.visible_landings(user)
+  if filter.harvester_id is some(id) { rows = rows.where("harvester_id = {id}") }
+  if filter.quota_id is some(id) { rows = rows.where(access.is_charged_to(id)) }
+
+  page = tx.page<Declared>(rows, "id", paging.page())
+  found = corrections_of(edit tx, user, page.items.map(declared => declared.id))
+  items = page.items.map(declared => {
+    declared.with_history(found.filter(correction => correction.landing_id == declared.id))
+  })
+
+  Page { items, next: page.next }
+}
+
+fn corrections_of(edit tx: Tx, user: User, landing_ids: [Int]) -> List<Correction> {
+  tx.all<Correction>("""
+    select * from {access.visible_corrections(user)} where landing_id = any({landing_ids}) order by id
+    """)
 }

@@ -1,7 +1,7 @@
 import keys
 import tasks
 import server/scenarios
-import ./scene { add_person, post_landing, post_license, with_shore }
+import ./scene { add_person, post_correction, post_landing, post_license, with_shore }
 
 with scenarios
 with keys.Keys, KeyChecks = scene.server_keys()
@@ -136,5 +136,41 @@ test "of two cuts in neighboring seasons that are declared together, one is refu
     (clients, days) = ([shore.ann.client, shore.bo.client], ["2026-12-31", "2027-01-01"])
     statuses = tasks.map_index(2, i => post_landing(clients[i], shore.skerry, 1, days[i]).status())
     expect statuses.sorted() == [201, 409]
+  })
+}
+
+test "a corrected landing shows its original, each correction and where it stands now" {
+  with_shore(shore => {
+    ann = shore.ann.client
+    declared = post_landing(ann, shore.skerry, 2)
+    (id, untouched) = (declared.int_at("id"), post_landing(ann, shore.voe, 1))
+    first = post_correction(shore.ida, id, `"wet_kg":3000`)
+    second = post_correction(shore.ida, id, `"landed_on":"2026-05-01"`)
+
+    shown = ann.get("/landings/{id}")
+    expect shown.json_at("original") == declared.json_at("original")
+    expect shown.json_at("corrections") == "[{first.body},{second.body}]"
+    expect shown.json_at("current") == second.json_at("corrected")
+    expect shown.json_at("current.dry_tonnes") == "1.500000"
+
+    expect ann.get("/landings").json_at("items") == "[{shown.body},{untouched.body}]"
+    expect shore.max.get("/landings?quota_id=2").json_at("items") == "[{shown.body}]"
+    expect shore.max.get("/landings?quota_id=3").json_at("items") == "[{untouched.body}]"
+  })
+}
+
+test "a harvester can't see another's landings or their corrections" {
+  with_shore(shore => {
+    id = post_landing(shore.ann.client, shore.skerry, 2).int_at("id")
+    _ = post_correction(shore.ida, id, `"wet_kg":3000`)
+
+    for other in [shore.bo.client, scene.admin()] {
+      expect other.get("/landings/{id}").status() == 404
+      expect other.get("/landings?harvester_id={shore.ann.id}").int_at("items.size") == 0
+      expect other.get("/corrections").int_at("items.size") == 0
+    }
+
+    expect shore.ida.get("/landings?harvester_id={shore.ann.id}").int_at("items.size") == 1
+    expect shore.ida.get("/landings?harvester_id={shore.bo.id}").int_at("items.size") == 0
   })
 }
