@@ -1,0 +1,85 @@
+// Writes that no route should make, sent straight to the database.
+import keys
+import sql
+import server/db { Db }
+import server/scenarios
+import server/test_db
+import ./scene { post_correction, post_landing, with_shore }
+
+with scenarios
+with keys.Keys, KeyChecks = scene.server_keys()
+
+// Runs the statements in one transaction, and returns why it was refused.
+fn outcome(statements: [Sql]) -> Text {
+  with db.Pool = db.new_pool(), Db = test_db.of_scene() {
+    db.transaction(tx => {
+      for statement in statements { tx.execute(db.unchecked(statement)) }
+    }) catch e {
+      return "{e}"
+    }
+  }
+
+  "saved"
+}
+
+// What the server would write for a landing, if it checked nothing. Each season's quota has its id.
+fn land(harvester_id: Int, section_id: Int, season_id: Int, tonnes: Int) -> List<Sql> {
+  [
+    """
+      insert into landing (id, harvester_id, section_id, landed_on, wet_kg, water_fraction,
+        season_id, quota_id, dry_tonnes)
+      values (99, {harvester_id}, {section_id}, make_date({2024 + season_id}::int, 1, 1),
+        {tonnes * 1000}::bigint, 0, {season_id}, {season_id}, {tonnes}::bigint)
+      """,
+    """
+      insert into charge (landing_id, section_id, landed_on, season_id, quota_id, dry_tonnes)
+      select id, section_id, landed_on, season_id, quota_id, dry_tonnes from landing where id = 99
+      """,
+    "update quota set used_tonnes = used_tonnes + {tonnes}::bigint where id = {season_id}",
+  ]
+}
+
+test "the database refuses a landing that breaks a rule" {
+  with_shore(shore => {
+    (ann, skerry) = (shore.ann.id, shore.skerry)
+    shore.set_fallow(skerry, 1)
+    _ = post_landing(shore.ann.client, skerry, 1, "2026-01-01")
+
+    expect outcome(land(1, skerry, 2, 1)).contains("landing_is_licensed")
+    expect outcome(land(ann, skerry, each(1, 3), 1)).contains("landing_keeps_rest")
+    expect outcome(land(ann, skerry, 2, 10)).contains("landing_fits_quota")
+    expect outcome(land(ann, skerry, 2, 9)[..1]).contains("landing_is_charged")
+    expect outcome(land(ann, skerry, 2, 9)[..2]).contains("quota_adds_up")
+    expect outcome(land(ann, skerry, 2, 9)) == "saved"
+  })
+}
+
+fn copy_correction(inspector_id: Int, wet_kg: Int) -> Sql {
+  """
+    insert into correction (landing_id, inspector_id, reason, overdraws, section_id, landed_on,
+      wet_kg, water_fraction, season_id, quota_id, dry_tonnes)
+    select landing_id, {inspector_id}, reason, overdraws, section_id, landed_on,
+      {wet_kg}::bigint, 0, season_id, quota_id, {wet_kg}::bigint / 1000.0
+    from correction
+    """
+}
+
+test "the database keeps the record as it was written, and the balance in step with it" {
+  with_shore(shore => {
+    id = post_landing(shore.ann.client, shore.skerry, 1).int_at("id")
+    ida = post_correction(shore.ida, id, `"wet_kg":4000`).int_at("inspector_id")
+
+    expect outcome(["update landing set declared_at = now()"]).contains("landing_is_final")
+    expect outcome(["update correction set reason = 'none'"]).contains("correction_is_final")
+    expect outcome(["delete from correction"]) != "saved"
+    expect outcome(["delete from charge", "update quota set used_tonnes = 0"])
+      .contains("charge_is_kept")
+    expect outcome(["update quota set used_tonnes = 0"]).contains("quota_adds_up")
+    expect outcome(["update charge set dry_tonnes = 0", "update quota set used_tonnes = 0"])
+      .contains("charge_follows_the_record")
+
+    expect outcome([copy_correction(shore.ann.id, 2000)]).contains("correction_is_by_inspector")
+    expect outcome([copy_correction(ida, 3000)]).contains("charge_follows_the_record")
+    expect outcome([copy_correction(ida, 2000)]) == "saved"
+  })
+}
