@@ -1,0 +1,80 @@
+import keys
+import sim
+import server/access_test { Customer }
+import server/request_search
+import server/scenarios
+import server/test_db
+import ./scene { add_person, with_server }
+
+with scenarios
+with keys.Keys, KeyChecks = scene.server_keys()
+
+fn with_season(then: fn()) {
+  with_server(() => {
+    _ = scene.post_season(add_person("founder", :manager).client, "2027-01-01", "2027-12-31")
+    then()
+  })
+}
+
+// A harvester who has a section, a quota and corrected landings of their own.
+fn set_up_harvester(name: Str) -> Customer {
+  (manager, inspector) =
+    (add_person("manager", :manager).client, add_person("inspector", :inspector).client)
+  harvester = add_person(name, :harvester)
+  section = scene.new_section(manager, "Section {harvester.id}", fallow_seasons: 1)
+  spare = scene.new_section(manager, "Spare {harvester.id}")
+  _ = manager.delete("/quotas/{scene.post_quota(manager, 1, [spare], 1).int_at("id")}")
+  _ = scene.post_quota(manager, 1, [section, spare], 3)
+  _ = scene.post_season(manager, "{2030 + harvester.id}-01-01", "{2030 + harvester.id}-12-31")
+  _ = manager.post(
+    "/licenses/{scene.post_license(manager, harvester.id, spare).int_at("id")}/revoke",
+    "",
+  )
+
+  for _ in 0..2 {
+    _ = scene.post_license(manager, harvester.id, section)
+    landing = scene.post_landing(harvester.client, section, 0.5).int_at("id")
+    _ = scene.post_correction(inspector, landing, `"wet_kg":900,"water_fraction":0.6`)
+  }
+
+  for list in ["/licenses", "/landings", "/corrections"] {
+    next = harvester.client.get("{list}?limit=1").text_at("next")
+    _ = harvester.client.get("{list}?after={next}")
+  }
+
+  Customer {
+    people: [harvester.client],
+    staff: [manager, inspector, scene.admin()],
+    staff_only: [
+      "POST PATCH DELETE /seasons/*",
+      "POST PATCH DELETE /sections/*",
+      "POST PATCH DELETE /licenses/*",
+      "POST PATCH DELETE /quotas/*",
+      "POST /landings/:id/corrections",
+    ],
+    refused: [
+      (harvester.client, "POST PATCH DELETE /* except /landings"),
+      (inspector, "POST PATCH DELETE /* except /landings/:id/corrections"),
+      (manager, "POST PATCH DELETE /landings/*"),
+      (scene.admin(), "POST PATCH DELETE /* except /accounts/*"),
+    ],
+    never_changes: [([harvester.client, manager, scene.admin()], "select * from correction")],
+  }
+}
+
+// This finds each route by itself, including any that's added later.
+test "each route keeps harvesters apart, and each role to its job" {
+  set_time_limit(5m)
+  access_test.run(with_season, set_up_harvester, read_rows: test_db.rows, [
+    :shared("/seasons/*"),
+    :shared("/sections/*"),
+    :shared("/quotas/*"),
+    // It would replace the tokens of this test's own clients. accounts.tests tries each role on it.
+    :untested("/accounts/:id/token"),
+  ])
+}
+
+test "no request gets a 500" (seed: sim.Seed) {
+  set_time_limit(5m)
+  request_search.run(with_season, seed, set_up_harvester, requests: 200)
+}
