@@ -174,3 +174,16 @@ test "a harvester can't see another's landings or their corrections" {
     expect shore.ida.get("/landings?harvester_id={shore.bo.id}").int_at("items.size") == 0
   })
 }
+
+test "a rest is counted from the nearest cut, of several" {
+  with_shore(shore => {
+    ann = shore.ann.client
+    for day in ["2027-01-01", "2025-01-01", "2026-01-01"] {
+      _ = post_landing(ann, shore.skerry, 1, day)
+    }
+
+    shore.set_fallow(shore.skerry, 1)
+    expect ann.get("/me/sections?on=2028-01-01").int_at("items.0.rests_through_season_id") == 4
+    expect ann.get("/me/sections?on=2025-01-01").text_at("items.0.closed_because") == "cut_since"
+  })
+}

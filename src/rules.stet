@@ -48,23 +48,23 @@ pub data Standing {
   season_id: SeasonId?,
   quota: Quota?,
   fallow_seasons: FallowSeasons,
-  cut_in: List<SeasonId>,  // Every season in which anyone has cut it, even one after that day.
+  // The nearest seasons before and after that day's in which anyone has cut it.
+  last_cut: SeasonId?,
+  next_cut: SeasonId?,
 }
 
 // Returns the last season of the rest that the section is in, or none if it isn't resting.
 pub fn Standing.rests_through(self) -> Int? {
   claim (result is not none) == is_resting(self)
 
-  season_id = try @season_id
-  last_cut = try @cut_in.filter(cut => cut < season_id).max()
-  through = last_cut + @fallow_seasons
-  if season_id <= through { through } else { none }
+  through = (try @last_cut) + @fallow_seasons
+  if (try @season_id) <= through { through } else { none }
 }
 
 // A late declaration mustn't put a rest where a landing has already been accepted. Otherwise a
 // harvester could cut in two seasons running, by declaring the second first.
 fn Standing.is_cut_since(self, season_id: SeasonId) -> Bool {
-  @cut_in.any(cut => season_id < cut <= season_id + @fallow_seasons)
+  @next_cut is some(cut) and cut <= season_id + @fallow_seasons
 }
 
 // Returns the season and the quota that a landing would be charged to, or fails if it's closed.
@@ -106,8 +106,11 @@ pub fn accept(load: Load, licensed: Standing?, today: Date) -> Charge {
       and quota.balance.used_tonnes + result.dry_tonnes <= quota.balance.cap_tonnes
   }
 
-  // Nothing is taken from a resting section.
-  claim if licensed is some(standing) and is_resting(standing) { fails }
+  // A section that has any fallow period is never cut in two seasons running.
+  claim if licensed is some(standing) and standing.fallow_seasons > 0 and succeeds {
+    not (standing.last_cut is some(last) and last + 1 == result.season_id)
+      and not (standing.next_cut is some(next) and next - 1 == result.season_id)
+  }
 
   if load.wet_kg == 0 { fail Refusal.empty_load }
   if load.landed_on > today { fail Refusal.future_date }
@@ -118,18 +121,22 @@ pub fn accept(load: Load, licensed: Standing?, today: Date) -> Charge {
   Charge { quota_id: quota.id, season_id, dry_tonnes }
 }
 
-// It was cut in one of the `fallow_seasons` before this one.
+// Since it was last cut, it hasn't yet had its fallow seasons.
 spec fn is_resting(standing: Standing) -> Bool {
   standing.season_id is some(season)
-    and any cut in standing.cut_in { 1 <= season - cut <= standing.fallow_seasons }
+    and standing.last_cut is some(cut)
+    and seasons_between(cut, season) < standing.fallow_seasons
 }
 
-// A cut in this season would have a full rest between it and each cut in another.
+// A cut in this season would have a full rest on each side.
 spec fn is_rested(standing: Standing) -> Bool {
-  standing.season_id is some(season) and every cut in standing.cut_in {
-    cut == season or (season - cut).abs() > standing.fallow_seasons
-  }
+  standing.season_id is some(season)
+    and not is_resting(standing)
+    and not (standing.next_cut is some(cut)
+      and seasons_between(season, cut) < standing.fallow_seasons)
 }
+
+spec fn seasons_between(earlier: Int, later: Int) -> Int { later - earlier - 1 }
 
 spec fn has_room(standing: Standing, grams: Int) -> Bool {
   standing.season_id is not none

@@ -12,7 +12,8 @@ fn having_used(used_tonnes: Tonnes) -> Standing {
   Standing {
     season_id: 5,
     fallow_seasons: 2,
-    cut_in: [],
+    last_cut: none,
+    next_cut: none,
     quota: Quota { id: 7, balance: Balance { cap_tonnes: 10, used_tonnes } },
   }
 }
@@ -34,13 +35,14 @@ test "each refusal says why" {
   expect accept(load, Standing { ..standing, quota: none }, today) fails :no_quota
 }
 
-fn cut_in(seasons: List<SeasonId>) -> Standing { Standing { ..having_used(0), cut_in: seasons } }
+fn cut(last: SeasonId? = none, next: SeasonId? = none) -> Standing {
+  Standing { ..having_used(0), last_cut: last, next_cut: next }
+}
 
-expect cut_in([2]).closure() is none
-expect cut_in([3]).closure() == :resting and cut_in([3]).rests_through() == 5
-expect cut_in([4, 1, 3]).rests_through() == 6
-expect cut_in([5]).closure() is none
-expect cut_in([5, 4]).closure() == :resting
-expect cut_in([7]).closure() == :cut_since and cut_in([7]).rests_through() is none
-expect cut_in([8]).closure() is none
-expect Standing { ..cut_in([4, 5, 6]), fallow_seasons: 0 }.closure() is none
+expect cut(last: 2).closure() is none
+expect cut(last: 3).closure() == :resting and cut(last: 3).rests_through() == 5
+expect cut(last: 4).rests_through() == 6
+expect cut(last: 4, next: 6).closure() == :resting
+expect cut(next: 7).closure() == :cut_since and cut(next: 7).rests_through() is none
+expect cut(next: 8).closure() is none
+expect Standing { ..cut(last: 4, next: 6), fallow_seasons: 0 }.closure() is none

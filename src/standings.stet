@@ -21,7 +21,8 @@ data LicensedSection is Row {
   section_id: Int,
   name: Text,
   fallow_seasons: FallowSeasons,
-  cut_in: List<SeasonId>,
+  last_cut: SeasonId?,
+  next_cut: SeasonId?,
   season_id: SeasonId?,
   quota_id: Int?,
   cap_tonnes: Cap?,
@@ -38,23 +39,25 @@ fn LicensedSection.standing(self) -> Standing {
     season_id: @season_id,
     quota: @quota(),
     fallow_seasons: @fallow_seasons,
-    cut_in: @cut_in,
+    last_cut: @last_cut,
+    next_cut: @next_cut,
   }
 }
 
-// `cut_in` looks for one cut in each season, so it doesn't slow down as landings pile up.
+// A day is in one season at most. Without the `limit`, Postgres expects many, and may think the
+// query so costly that it compiles it on every call.
 fn licensed_sections(harvester: Harvester, day: Date) -> sql.Rows<LicensedSection> {
   """
     select section.id as section_id, section.name, section.fallow_seasons, season.id as season_id,
       quota.id as quota_id, quota.cap_tonnes, quota.used_tonnes,
-      array(
-        select each_season.id from {access.seasons()} each_season
-        cross join lateral (
-          select 1 from {access.cuts()} cut
-          where cut.section_id = section.id and cut.season_id = each_season.id limit 1) one_cut
-      ) as cut_in
+      (select max(cut.season_id) from {access.cuts()} cut
+        where cut.section_id = section.id and cut.season_id < season.id) as last_cut,
+      (select min(cut.season_id) from {access.cuts()} cut
+        where cut.section_id = section.id and cut.season_id > season.id) as next_cut
     from {access.sections()}
-    left join {access.seasons()} on {day} between season.starts_on and season.ends_on
+    left join (
+      select id from {access.seasons()} where {day} between starts_on and ends_on limit 1
+    ) season on true
     left join {access.quota_sections()}
       on quota_section.section_id = section.id and quota_section.season_id = season.id
     left join {access.quotas()} on quota.id = quota_section.quota_id
