@@ -6,6 +6,7 @@ import json { Json }
 import keys
 import sql { Row }
 import server/auth
+import server/db { Tx }
 import server/http { SignedIn }
 import server/row_ids { Id }
 import server/tables
@@ -44,6 +45,7 @@ pub check User { pub readonly id: Int, pub readonly role: Role }
 pub User is verbs.Caller<Text> {
   checks = []
   never_refuses = true
+  may_write = false
 
   fn admit(take by: SignedIn<Text>, _given: (), edit _tx: NoDatabase) -> User {
     User { id: account_id(by), role: role_of(by) }
@@ -57,43 +59,11 @@ pub check Harvester { pub readonly id: Int }
 
 pub Harvester is verbs.Caller<Text> {
   checks = roles_other_than(:harvester)
+  may_write = false
 
   fn admit(take by: SignedIn<Text>, _given: (), edit _tx: NoDatabase) -> Harvester {
     refuse_unless(by, :harvester)
     Harvester { id: account_id(by) }
-  }
-}
-
-pub check Inspector { pub readonly id: Int }
-
-pub Inspector is verbs.Caller<Text> {
-  checks = roles_other_than(:inspector)
-
-  fn admit(take by: SignedIn<Text>, _given: (), edit _tx: NoDatabase) -> Inspector {
-    refuse_unless(by, :inspector)
-    Inspector { id: account_id(by) }
-  }
-}
-
-pub check Manager { pub readonly id: Int }
-
-pub Manager is verbs.Caller<Text> {
-  checks = roles_other_than(:manager)
-
-  fn admit(take by: SignedIn<Text>, _given: (), edit _tx: NoDatabase) -> Manager {
-    refuse_unless(by, :manager)
-    Manager { id: account_id(by) }
-  }
-}
-
-pub check Admin {}
-
-pub Admin is verbs.Caller<Text> {
-  checks = roles_other_than(:admin)
-
-  fn admit(take by: SignedIn<Text>, _given: (), edit _tx: NoDatabase) -> Admin {
-    refuse_unless(by, :admin)
-    Admin {}
   }
 }
 
@@ -109,6 +79,63 @@ fn roles_other_than(role: Role) -> List<Str> {
 
 fn account_id(by: SignedIn<Text>) -> Int { by.id.to_int() else panic("sign_in gives a row's id") }
 fn role_of(by: SignedIn<Text>) -> Role { Role.all.get(by.role) else panic("sign_in gives a role") }
+
+// ## Callers who write
+// A Declarant, an Inspector or a Manager is admitted only once it's their turn, and keeps it until
+// the commit. So what their handler has read is still true when it saves, across all copies of the
+// server. Serializable transactions would also be correct, but every landing writes its quota's
+// row, so in a rush on a slow database they keep conflicting and some are turned away.
+
+fn wait_for_turn(edit tx: Tx) { _ = tx.one<Text>("select pg_advisory_xact_lock(1, 1)::text") }
+
+// A harvester who is declaring a landing.
+pub check Declarant { pub readonly harvester: Harvester }
+
+pub Declarant is verbs.Caller<Text> {
+  checks = roles_other_than(:harvester)
+
+  fn admit(take by: SignedIn<Text>, _given: (), edit tx: Tx) -> Declarant {
+    refuse_unless(by, :harvester)
+    wait_for_turn(edit tx)
+    Declarant { harvester: Harvester { id: account_id(by) } }
+  }
+}
+
+pub check Inspector { pub readonly id: Int }
+
+pub Inspector is verbs.Caller<Text> {
+  checks = roles_other_than(:inspector)
+
+  fn admit(take by: SignedIn<Text>, _given: (), edit tx: Tx) -> Inspector {
+    refuse_unless(by, :inspector)
+    wait_for_turn(edit tx)
+    Inspector { id: account_id(by) }
+  }
+}
+
+pub check Manager { pub readonly id: Int }
+
+pub Manager is verbs.Caller<Text> {
+  checks = roles_other_than(:manager)
+
+  fn admit(take by: SignedIn<Text>, _given: (), edit tx: Tx) -> Manager {
+    refuse_unless(by, :manager)
+    wait_for_turn(edit tx)
+    Manager { id: account_id(by) }
+  }
+}
+
+// The admin needs no turn, since each change to an account is one statement.
+pub check Admin {}
+
+pub Admin is verbs.Caller<Text> {
+  checks = roles_other_than(:admin)
+
+  fn admit(take by: SignedIn<Text>, _given: (), edit _tx: NoDatabase) -> Admin {
+    refuse_unless(by, :admin)
+    Admin {}
+  }
+}
 
 // ## Accounts
 
@@ -216,8 +243,8 @@ pub fn Manager.quota_sections(self) -> sql.Writable<QuotaSections, sql.Everyone>
 pub type Landings {}
 Landings is tables.Shared { name = "landing" }
 
-pub fn Harvester.landings(self) -> sql.Writable<Landings, sql.Everyone> {
-  Landings.rows().restrict_to("harvester_id = {@id}")
+pub fn Declarant.landings(self) -> sql.Writable<Landings, sql.Everyone> {
+  Landings.rows().restrict_to("harvester_id = {@harvester.id}")
 }
 
 pub fn Inspector.landings(self) -> sql.Rows<Landings> { Landings.rows().read_only() }

@@ -7,7 +7,7 @@ import server/db { Page, Tx }
 import server/http { Created }
 import server/row
 import server/verbs { Verbs }
-import ./access { Harvester, User }
+import ./access { Declarant, User }
 import ./corrections { Correction }
 import ./fields { Paging }
 import ./ledger { Entry }
@@ -43,15 +43,16 @@ fn Declared.with_history(self, corrections: [Correction]) -> Landing {
   }
 }
 
-// The transaction is serializable, so the standing that it read still holds when it commits.
-fn declare(harvester: Harvester, edit tx: Tx, load: Load) -> Created<Landing> {
+// It's the declarant's turn, so nobody can change the standing before this commits.
+fn declare(declarant: Declarant, edit tx: Tx, load: Load) -> Created<Landing> {
+  harvester = declarant.harvester
   standing = standings.find(edit tx, harvester, load.section_id, load.landed_on)
   charge = rules.accept(load, standing, shore_time.today()) catch refusal {
     fail refusal.as_error()
   }
 
   declared = row.required(tx.execute_one<Declared>("""
-    insert into {harvester.landings()}
+    insert into {declarant.landings()}
       (harvester_id, section_id, landed_on, wet_kg, water_fraction, season_id, quota_id, dry_tonnes)
     values ({harvester.id}, {load.section_id}, {load.landed_on}, {load.wet_kg},
       {load.water_fraction}, {charge.season_id}, {charge.quota_id}, {charge.dry_tonnes})

@@ -4,7 +4,6 @@ import format { Flat }
 import json { Json }
 import sql { Row }
 import server/db { Tx }
-import server/row
 import ./access { Inspector }
 import ./adjustment
 import ./rules { Charge, Load, Quota }
@@ -43,14 +42,13 @@ pub fn replace_charge(
     where landing_id = {landing_id}
     """)
 
-  // They're locked in order of id, so that two corrections can't deadlock.
-  var quota_ids = [before.quota_id, after.quota_id].sorted(), overdraws = false
-  quota_ids.dedup()
-  for id in quota_ids {
-    quota = row.required(tx.find_for_update<Quota>(access.quotas_for_ledger(), id))
+  var overdraws = false
+  for quota in tx.all<Quota>(
+    "select * from {access.quotas()} where id in ({before.quota_id}, {after.quota_id})"
+  ) {
     adjusted = adjustment.adjust(quota, before, after)
     tx.must_change(
-      "update {access.quotas_for_ledger()} set used_tonnes = {adjusted.used_tonnes} where id = {id}"
+      "update {access.quotas_for_ledger()} set used_tonnes = {adjusted.used_tonnes} where id = {quota.id}"
     )
     if adjusted.overdraws { overdraws = true }
   }

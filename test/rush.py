@@ -1,0 +1,126 @@
+#!/usr/bin/env python3
+"""Runs two copies of the built server on one database, and has a crowd race for one quota."""
+import collections
+import concurrent.futures
+import datetime
+import decimal
+import json
+import os
+import secrets
+import subprocess
+import time
+import urllib.error
+import urllib.request
+
+PORTS = [int(os.environ["PORT"]), int(os.environ["PORT"]) + 1]
+ADMIN = secrets.token_hex(16)
+DAY = str(datetime.date.today() - datetime.timedelta(days=2))
+
+
+def call(token, method, path, body=None, copy=0):
+    request = urllib.request.Request(
+        f"http://127.0.0.1:{PORTS[copy]}{path}",
+        method=method,
+        data=None if body is None else json.dumps(body, separators=(",", ":")).encode(),
+        headers={"authorization": f"Bearer {token}", "content-type": "application/json"},
+    )
+    try:
+        response = urllib.request.urlopen(request, timeout=60)
+    except urllib.error.HTTPError as refusal:
+        response = refusal
+    with response:
+        return response.status, json.loads(response.read(), parse_float=decimal.Decimal)
+
+
+def add(token, path, **body):
+    status, reply = call(token, "POST", path, body)
+    assert status == 201, (path, status, reply)
+    return reply
+
+
+def add_person(role):
+    id = add(ADMIN, "/accounts", name=role, role=role)["id"]
+    return id, add(ADMIN, f"/accounts/{id}/token")["token"]
+
+
+def read_all(token, path):
+    items, after = [], ""
+    while after is not None:
+        status, page = call(token, "GET", f"{path}?after={after}")
+        assert status == 200, (path, status, page)
+        items += page["items"]
+        after = page.get("next")
+    return items
+
+
+def wait_until_up(copy):
+    for _ in range(600):
+        try:
+            return call(ADMIN, "GET", "/me", copy=copy)
+        except OSError:
+            time.sleep(0.1)
+    raise SystemExit("the server didn't start")
+
+
+def set_up(manager, harvesters, name, cap_tonnes):
+    sections = [add(manager, "/sections", name=f"{name} {n}", fallow_seasons=1)["id"] for n in range(2)]
+    for n, (id, _) in enumerate(harvesters):
+        add(manager, "/licenses", harvester_id=id, section_id=sections[n % 2], valid_from=DAY, valid_until=DAY)
+    quota = add(manager, "/quotas", season_id=1, name=name, cap_tonnes=cap_tonnes, section_ids=sections)
+    return quota["id"], sections
+
+
+def race_for_a_quota(manager, inspector, harvesters):
+    quota, sections = set_up(manager, harvesters, "Kelp", 30)
+
+    def declare(n):
+        load = dict(section_id=sections[n % 2], landed_on=DAY, wet_kg=1000, water_fraction=0.8)
+        status, reply = call(harvesters[n % len(harvesters)][1], "POST", "/landings", load, n // 2 % 2)
+        return reply.get("code", status)
+
+    def correct(n):
+        findings = dict(reason="Weighed again", wet_kg=1500)
+        status, reply = call(inspector, "POST", f"/landings/{landings[n]['id']}/corrections", findings, n % 2)
+        return status, reply.get("overdraws")
+
+    with concurrent.futures.ThreadPoolExecutor(40) as pool:
+        # Each load is 0.2 tonnes dry.
+        outcomes = collections.Counter(pool.map(declare, range(400)))
+        assert outcomes == {201: 150, "quota_spent": 250}, outcomes
+        landings = read_all(inspector, "/landings")
+        assert sum(landing["current"]["dry_tonnes"] for landing in landings) == 30
+
+        # Each correction adds 0.1 tonnes, so there's room for ten.
+        assert call(manager, "PATCH", f"/quotas/{quota}", dict(cap_tonnes=31))[0] == 200
+        outcomes = collections.Counter(pool.map(correct, range(150)))
+        assert outcomes == {(201, False): 10, (201, True): 140}, outcomes
+
+    assert call(manager, "GET", f"/quotas/{quota}")[1]["remaining_tonnes"] == -14
+
+
+def send_the_largest_figures(manager, inspector, harvesters):
+    quota, sections = set_up(manager, harvesters, "\U0001F33F" * 198, 100_000_000)
+    load = dict(section_id=sections[0], landed_on=DAY, wet_kg=100_000_000, water_fraction=0)
+    landing = add(harvesters[0][1], "/landings", **load)
+    assert landing["current"]["dry_tonnes"] == 100_000
+    add(inspector, f"/landings/{landing['id']}/corrections", reason="\U0001F33F" * 2000, water_fraction=0.9999)
+    assert call(manager, "GET", f"/quotas/{quota}")[1]["used_tonnes"] == 10
+
+
+servers = [
+    subprocess.Popen([os.environ["PROGRAM"]], env={**os.environ, "PORT": str(port), "ADMIN_TOKEN": ADMIN})
+    for port in PORTS
+]
+try:
+    wait_until_up(0)
+    wait_until_up(1)
+    manager, inspector = add_person("manager")[1], add_person("inspector")[1]
+    harvesters = [add_person("harvester") for _ in range(20)]
+    add(manager, "/seasons", name="Short", starts_on=DAY, ends_on=DAY)
+    race_for_a_quota(manager, inspector, harvesters)
+    send_the_largest_figures(manager, inspector, harvesters)
+finally:
+    for server in servers:
+        server.terminate()
+    for server in servers:
+        server.wait()
