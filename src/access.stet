@@ -8,6 +8,7 @@ import sql { Row }
 import server/auth
 import server/db { Tx }
 import server/http { SignedIn }
+import server/rate
 import server/row_ids { Id }
 import server/tables
 import server/verbs { NoDatabase }
@@ -88,11 +89,16 @@ fn role_of(by: SignedIn<Text>) -> Role { Role.all.get(by.role) else panic("sign_
 
 fn wait_for_turn(edit tx: Tx) { _ = tx.one<Text>("select pg_advisory_xact_lock(1, 1)::text") }
 
+// It's far more than anyone lands, and keeps a runaway client from filling the queue or the disk.
+const declarations = rate.Rate { name: "declarations", n: 1000, per: 1h }
+
 // A harvester who is declaring a landing.
 pub check Declarant { pub readonly harvester: Harvester }
 
 pub Declarant is verbs.Caller<Text> {
   checks = roles_other_than(:harvester)
+
+  fn enter(by: SignedIn<Text>, _request: http.Request) { rate.enforce(declarations, by.id) }
 
   fn admit(take by: SignedIn<Text>, _given: (), edit tx: Tx) -> Declarant {
     refuse_unless(by, :harvester)

@@ -7,6 +7,7 @@ import decimal
 import json
 import os
 import secrets
+import socket
 import subprocess
 import time
 import urllib.error
@@ -107,6 +108,23 @@ def send_the_largest_figures(manager, inspector, harvesters):
     assert call(manager, "GET", f"/quotas/{quota}")[1]["used_tonnes"] == 10
 
 
+def misbehave(manager, harvesters):
+    """Neither a client that stalls nor one that floods may keep others from their turn."""
+    _, sections = set_up(manager, harvesters, "Wrack", 1)
+    load = dict(section_id=sections[0], landed_on=DAY, wet_kg=1, water_fraction=0.8)
+    rogue = add_person("harvester")[1]
+
+    with socket.create_connection(("127.0.0.1", PORTS[0])) as stalled:
+        head = f"POST /landings HTTP/1.1\r\nhost: 127.0.0.1\r\nauthorization: Bearer {rogue}\r\n"
+        stalled.sendall(f"{head}content-type: application/json\r\ncontent-length: 99\r\n\r\n{{".encode())
+        time.sleep(0.2)
+        add(harvesters[0][1], "/landings", **load)
+
+    statuses = [call(rogue, "POST", "/landings", load, 1)[0] for _ in range(1001)]
+    assert statuses == [403] * 1000 + [429], collections.Counter(statuses)
+    assert call(harvesters[0][1], "POST", "/landings", load, 1)[0] == 201
+
+
 servers = [
     subprocess.Popen([os.environ["PROGRAM"]], env={**os.environ, "PORT": str(port), "ADMIN_TOKEN": ADMIN})
     for port in PORTS
@@ -119,6 +137,7 @@ try:
     add(manager, "/seasons", name="Short", starts_on=DAY, ends_on=DAY)
     race_for_a_quota(manager, inspector, harvesters)
     send_the_largest_figures(manager, inspector, harvesters)
+    misbehave(manager, harvesters)
 finally:
     for server in servers:
         server.terminate()
