@@ -19,3 +19,28 @@
 5. Only an inspector can correct a landing, and what was first declared is never lost.
 6. A correction that overdraws a quota is recorded and flagged, never hidden.
 7. A harvester can't see or use another harvester's licenses or landings.
+
+## Other rules
+- Seasons don't overlap, and are added in order. There may be days between them, when all is closed.
+  A rest counts seasons, and not years, whether or not the section has a quota in them.
+- A season's dates can change, but not so as to leave a landing outside it.
+- A section is under at most one quota in a season, and is closed if it has none.
+- A quota's sections can't be changed. It can be deleted and made again until its first landing.
+- A cap can be cut to below what's been used. The quota then shows as overdrawn.
+- Both dates of a season or a license are included. A revoked license allows no further declaration,
+  even of a load that was landed before it was revoked.
+- A landing that doesn't fit is refused whole, and leaves no record.
+- A late declaration is refused (`cut_since`) if its rest would cover a season in which the section
+  has since been cut.
+- A correction records what happened, so no license, rest or cap refuses it, and landings that were
+  accepted in the meantime stand. It does need a quota to charge: if the true section had none in
+  that season, a manager first sets one, with a cap of 0 if need be.
+- A correction has `overdraws: true` if it took more from a quota and left it over its cap. That stays
+  on the correction. The quota's `is_overdrawn` lasts, and its sections are closed, until it's back
+  within its cap. Nothing carries over to the next season.
+- Correcting `wet_kg` to 0 voids a landing: it's charged nothing, and causes no rest.
+- A correction that changes nothing is refused, and so is one that moves a landing into the future.
+- A figure with too many decimal places is refused, and not rounded. A water fraction is under 1.
+- The limits are 100,000 tonnes wet for a load, 100 million for a cap, 1,000 fallow seasons, 64 KiB for
+  a request, and 1,000 declarations an hour for each harvester on each copy of the server.
+- An account has one role, which never changes. A token lasts until it's replaced or revoked.

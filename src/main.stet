@@ -1,5 +1,14 @@
 // Charges seaweed harvests against shared dry-weight quotas. Any number of copies can share the
 // database. database.stet has the tables, and access.stet says who may do what.
+//
+// What keeps each rule in NOTES.md. The names with underscores are rules in database.stet.
+// 1. Caps: rules.accept, while writers take turns (access.stet), and landing_fits_quota.
+// 2. Licenses: the query in standings.stet, and landing_is_licensed.
+// 3. Rests: that query and rules.accept, and landing_keeps_rest.
+// 4. Balances: only ledger.stet changes one, under quota_adds_up and charge_follows_the_record.
+// 5. Corrections: only an Inspector can write one, and landing_is_final and correction_is_final.
+// 6. The flag: adjustment.adjust.
+// 7. Privacy: a statement gets its rows from access.stet, and access.tests tries each route.
 
 import cores
 import keys
