@@ -23,7 +23,9 @@
 ## Other rules
 - Seasons don't overlap, and are added in order. There may be days between them, when all is closed.
   A rest counts seasons, and not years, whether or not the section has a quota in them.
-- A season's dates can change, but not so as to leave a landing outside it.
+- A season's dates can change, but not so as to leave a landing outside it, even a voided one. It's
+  the date as last corrected that counts. A voided landing that an earlier release left outside blocks
+  no change, and can be restored once a season covers its date.
 - A section is under at most one quota in a season, and is closed if it has none.
 - A quota's sections can't be changed. It can be deleted and made again until its first landing.
 - A cap can be cut to below what's been used. The quota then shows as overdrawn.

@@ -217,5 +217,19 @@ pub Migrations is db.Schema {
             from landing l where l.id = charge.landing_id))
         """,
     ),
+    // The rule that this replaces let voided landings fall outside their season. One that already
+    // has mustn't block every later change to that season.
+    db_rules.on_update(
+      "season_keeps_every_landing",
+      "season",
+      """
+        not exists (
+          select 1 from charge
+          where season_id = new.id and landed_on not between new.starts_on and new.ends_on
+            and (dry_tonnes > 0 or landed_on between old.starts_on and old.ends_on))
+        """,
+      message: "That would leave a landing outside its season.",
+    ).ignorable(),
+    db_rules.drop("season_keeps_its_landings").ignorable(),
   ]
 }

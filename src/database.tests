@@ -4,7 +4,7 @@ import sql
 import server/db { Db }
 import server/scenarios
 import server/test_db
-import ./scene { post_correction, post_landing, with_shore }
+import ./scene { add_person, post_correction, post_landing, with_shore }
 
 with scenarios
 with keys.Keys, KeyChecks = scene.server_keys()
@@ -81,5 +81,36 @@ test "the database keeps the record as it was written, and the balance in step w
     expect outcome([copy_correction(shore.ann.id, 2000)]).contains("correction_is_by_inspector")
     expect outcome([copy_correction(ida, 3000)]).contains("charge_follows_the_record")
     expect outcome([copy_correction(ida, 2000)]) == "saved"
+  })
+}
+
+// The first release could leave this: a landing of 1 March that was voided, and whose season was
+// then cut short. Each statement is a transaction.
+const stranded_landing: Sql = """
+  insert into account (name, role) values ('ann', 'harvester'), ('ida', 'inspector');
+  insert into season values (1, 'Winter', '2027-01-01', '2027-03-31');
+  insert into section values (default, 'Skerry', 0);
+  insert into license values (default, 2, 1, '2027-01-01', '2027-12-31', 1);
+  insert into quota values (default, 1, 'Kelp', 10, 0);
+  insert into quota_section values (1, 1, 1);
+  with landed as (insert into landing values (default, 2, default, 1, '2027-03-01', 1000, 0, 1, 1, 1)),
+    charged as (insert into charge values (1, 1, '2027-03-01', 1, 1, 1))
+  update quota set used_tonnes = 1;
+  with voided as (
+      insert into correction values (default, 1, 3, default, 'Void', false, 1, '2027-03-01', 0, 0, 1, 1, 0)),
+    refunded as (update charge set dry_tonnes = 0)
+  update quota set used_tonnes = 0;
+  update season set ends_on = '2027-02-28'
+  """
+
+test "a voided landing that's already outside its season blocks nothing, and can be brought back" {
+  scene.with_first_database([stranded_landing], () => {
+    (max, ivo) = (add_person("max", :manager).client, add_person("ivo", :inspector).client)
+    expect max.patch("/seasons/1", `{"name":"Short winter"}`).status() == 200
+    expect post_correction(ivo, 1, `"wet_kg":1000`).text_at("code") == "no_quota"
+
+    expect max.patch("/seasons/1", `{"ends_on":"2027-03-01"}`).status() == 200
+    expect max.patch("/seasons/1", `{"ends_on":"2027-02-28"}`).status() == 409
+    expect post_correction(ivo, 1, `"wet_kg":1000`).status() == 201
   })
 }

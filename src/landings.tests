@@ -89,6 +89,20 @@ test "a landing keeps its quota and its season" {
   })
 }
 
+test "a voided landing keeps its season too, so that it can be restored" {
+  with_shore(shore => {
+    id = post_landing(shore.ann.client, shore.skerry, 3).int_at("id")
+    expect post_correction(shore.ida, id, `"wet_kg":0`).status() == 201
+    expect shore.max.patch("/seasons/3", `{"ends_on":"2027-02-28"}`).status() == 409
+    expect shore.max.patch("/seasons/3", `{"starts_on":"2027-03-02"}`).status() == 409
+
+    // It's the date as corrected that counts.
+    expect post_correction(shore.ida, id, `"landed_on":"2027-02-28"`).status() == 201
+    expect shore.max.patch("/seasons/3", `{"ends_on":"2027-02-28"}`).status() == 200
+    expect post_correction(shore.ida, id, `"wet_kg":6000`).status() == 201 and shore.used() == 3
+  })
+}
+
 test "a cap that's cut to below what's been used closes its sections" {
   with_shore(shore => {
     _ = post_landing(shore.ann.client, shore.skerry, 3)

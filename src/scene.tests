@@ -2,6 +2,7 @@
 // and clock. That clock starts on 2027-03-01.
 import json
 import keys { FakeKeys }
+import sql
 import server/db { Schema }
 import server/scenarios { Reply, TestClient, as_user }
 import server/test_db
@@ -21,6 +22,11 @@ pub fn with_server(scene: fn()) { with_settings([], scene) }
 
 pub fn with_settings(settings: [Str], scene: fn()) {
   test_db.run(main.main, database.Migrations.steps, settings: settings, scene)
+}
+
+// Starts on a database that the first release left, with these rows in it.
+pub fn with_first_database(rows: [Sql], scene: fn()) {
+  test_db.run(main.main, database.Migrations.steps[..24], inserts: rows, scene)
 }
 
 pub fn with_token(name: Str, token: Str) -> TestClient {
