@@ -231,5 +231,24 @@ pub Migrations is db.Schema {
       message: "That would leave a landing outside its season.",
     ).ignorable(),
     db_rules.drop("season_keeps_its_landings").ignorable(),
+    // The rules about rests and caps go by `season_id`, so that has to agree with the date.
+    db_rules.on_insert(
+      "landing_is_in_season",
+      "landing",
+      """
+        exists (
+          select 1 from season
+          where id = new.season_id and new.landed_on between starts_on and ends_on)
+        """,
+    ).ignorable(),
+    db_rules.on_insert(
+      "correction_is_in_season",
+      "correction",
+      """
+        exists (
+          select 1 from season
+          where id = new.season_id and new.landed_on between starts_on and ends_on)
+        """,
+    ).ignorable(),
   ]
 }

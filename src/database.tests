@@ -22,13 +22,20 @@ fn outcome(statements: [Sql]) -> Text {
   "saved"
 }
 
-// What the server would write for a landing, if it checked nothing. Each season's quota has its id.
-fn land(harvester_id: Int, section_id: Int, season_id: Int, tonnes: Int) -> List<Sql> {
+// What the server would write for a landing, if it checked nothing. Each season's quota has its id,
+// and `day` counts from 0 on the season's first.
+fn land(
+  harvester_id: Int,
+  section_id: Int,
+  season_id: Int,
+  tonnes: Int,
+  day: Int = 0,
+) -> List<Sql> {
   [
     """
       insert into landing (id, harvester_id, section_id, landed_on, wet_kg, water_fraction,
         season_id, quota_id, dry_tonnes)
-      values (99, {harvester_id}, {section_id}, make_date({2024 + season_id}::int, 1, 1),
+      values (99, {harvester_id}, {section_id}, make_date({2024 + season_id}::int, 1, 1) + {day}::int,
         {tonnes * 1000}::bigint, 0, {season_id}, {season_id}, {tonnes}::bigint)
       """,
     """
@@ -51,6 +58,43 @@ test "the database refuses a landing that breaks a rule" {
     expect outcome(land(ann, skerry, 2, 9)[..1]).contains("landing_is_charged")
     expect outcome(land(ann, skerry, 2, 9)[..2]).contains("quota_adds_up")
     expect outcome(land(ann, skerry, 2, 9)) == "saved"
+  })
+}
+
+// What the server would write for a correction of landing 1, if it checked nothing.
+fn correct(section_id: Int, quota_id: Int, tonnes: Int, day: Int = 0) -> List<Sql> {
+  [
+    """
+      with corrected as (
+        insert into correction (landing_id, inspector_id, reason, overdraws, section_id, landed_on,
+          wet_kg, water_fraction, season_id, quota_id, dry_tonnes)
+        select 1, account.id, 'Checked', false, {section_id}, starts_on + {day}::int,
+          {tonnes * 1000}::bigint, 0, season_id, quota.id, {tonnes}::bigint
+        from account, quota join season on season.id = season_id
+        where role = 'inspector' and quota.id = {quota_id}
+        returning section_id, landed_on, season_id, quota_id, dry_tonnes)
+      update charge set (section_id, landed_on, season_id, quota_id, dry_tonnes) = (table corrected)
+      where landing_id = 1
+      """,
+    """
+      update quota
+      set used_tonnes = (select coalesce(sum(dry_tonnes), 0) from charge where quota_id = quota.id)
+      """,
+  ]
+}
+
+test "the database refuses a landing or a correction that's dated outside its season" {
+  with_shore(shore => {
+    (ann, skerry) = (shore.ann.id, shore.skerry)
+    _ = post_landing(shore.ann.client, skerry, 1)
+
+    (outside, inside) = each((-1, 0), (365, 364))
+    expect outcome(land(ann, skerry, 2, 1, day: outside)).contains("landing_is_in_season")
+    expect outcome(land(ann, skerry, 2, 1, day: inside)) == "saved"
+    for tonnes in [2, 0] {
+      expect outcome(correct(skerry, 2, tonnes, day: outside)).contains("correction_is_in_season")
+      expect outcome(correct(skerry, 2, tonnes, day: inside)) == "saved"
+    }
   })
 }
 
