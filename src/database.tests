@@ -115,7 +115,6 @@ test "the database keeps the record as it was written, and the balance in step w
 
     expect outcome(["update landing set declared_at = now()"]).contains("landing_is_final")
     expect outcome(["update correction set reason = 'none'"]).contains("correction_is_final")
-    expect outcome(["delete from correction"]) != "saved"
     expect outcome(["delete from charge", "update quota set used_tonnes = 0"])
       .contains("charge_is_kept")
     expect outcome(["update quota set used_tonnes = 0"]).contains("quota_adds_up")
@@ -125,6 +124,35 @@ test "the database keeps the record as it was written, and the balance in step w
     expect outcome([copy_correction(shore.ann.id, 2000)]).contains("correction_is_by_inspector")
     expect outcome([copy_correction(ida, 3000)]).contains("charge_follows_the_record")
     expect outcome([copy_correction(ida, 2000)]) == "saved"
+  })
+}
+
+test "the database deletes no landing or correction, even if the balances would still add up" {
+  with_shore(shore => {
+    _ = post_landing(shore.ann.client, shore.skerry, 1)
+    erase: List<Sql> = [
+      "with uncharged as (delete from charge) delete from landing",
+      "update quota set used_tonnes = 0",
+    ]
+    expect outcome(erase).contains("landing_is_kept")
+
+    // No other rule stands in the way of this, since the charge stays.
+    blame_bo: Sql = """
+      with gone as (delete from landing returning *)
+      insert into landing
+      select id, {shore.bo.id}, declared_at, section_id, landed_on, wet_kg, water_fraction,
+        season_id, quota_id, dry_tonnes
+      from gone
+      """
+    expect outcome([blame_bo]).contains("landing_is_kept")
+
+    // Nor of deleting this correction, which leaves the dry weight as it was.
+    _ = post_correction(shore.ida, 1, `"wet_kg":4000,"water_fraction":0.75`)
+    record = shore.ann.client.get("/landings/1").body
+    expect outcome(["delete from correction"]).contains("correction_is_kept")
+    expect outcome(["truncate correction"]) == "it failed"
+    expect outcome(["truncate quota cascade"]) == "it failed"
+    expect shore.ann.client.get("/landings/1").body == record
   })
 }
 
