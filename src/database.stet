@@ -250,5 +250,7 @@ pub Migrations is db.Schema {
           where id = new.season_id and new.landed_on between starts_on and ends_on)
         """,
     ).ignorable(),
+    db_rules.on_update("charge_keeps_its_landing", "charge", "new.landing_id = old.landing_id")
+      .ignorable(),
   ]
 }

@@ -156,6 +156,15 @@ test "the database deletes no landing or correction, even if the balances would 
   })
 }
 
+test "a new landing can't take over another's charge, and leave that one free" {
+  with_shore(shore => {
+    _ = post_landing(shore.ann.client, shore.skerry, 1, "2027-01-01")
+    uncharged = land(shore.bo.id, shore.skerry, 3, 1)[0]
+    expect outcome([uncharged, "update charge set landing_id = 99"])
+      .contains("charge_keeps_its_landing")
+  })
+}
+
 // The first release could leave this: a landing of 1 March that was voided, and whose season was
 // then cut short. Each statement is a transaction.
 const stranded_landing: Sql = """
