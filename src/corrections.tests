@@ -36,6 +36,28 @@ test "a correction that overdraws a quota is recorded and flagged, and closes it
   })
 }
 
+test "a move between two quotas of a season is flagged by the one that it goes to" {
+  with_shore(shore => {
+    reef = scene.new_section(shore.max, "Reef")
+    small = scene.post_quota(shore.max, 3, [reef], 1).int_at("id")
+    (to_reef, to_skerry) = ("\"section_id\":{reef}", "\"section_id\":{shore.skerry}")
+    id = post_landing(shore.ann.client, shore.skerry, 2).int_at("id")
+    _ = post_landing(shore.bo.client, shore.voe, 8)
+
+    expect post_correction(shore.ida, id, to_reef).json_at("overdraws") == "true"
+    expect shore.used() == 8 and shore.used(quota: small) == 2
+    expect post_correction(shore.ida, id, to_skerry).json_at("overdraws") == "false"
+    expect shore.used() == 10 and shore.used(quota: small) == 0
+
+    // From here on, Skerry's quota is overdrawn even without this landing.
+    _ = shore.max.patch("/quotas/{shore.quota}", `{"cap_tonnes":5}`)
+    expect post_correction(shore.ida, id, to_reef + `,"wet_kg":2000`).json_at("overdraws")
+      == "false"
+    expect post_correction(shore.ida, id, to_skerry + `,"wet_kg":1`).json_at("overdraws") == "true"
+    expect shore.max.get("/corrections?overdraws=true").int_at("items.size") == 2
+  })
+}
+
 test "a corrected date or section moves the charge and the rest, and a void ends both" {
   with_shore(shore => {
     for section in [shore.skerry, shore.voe] { shore.set_fallow(section, 1) }

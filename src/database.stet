@@ -252,5 +252,21 @@ pub Migrations is db.Schema {
     ).ignorable(),
     db_rules.on_update("charge_keeps_its_landing", "charge", "new.landing_id = old.landing_id")
       .ignorable(),
+    // The `coalesce` is what the landing took from this quota before the correction. The balance is
+    // read at the commit, so a correction needs a transaction of its own.
+    db_rules.on_insert(
+      "correction_flags_overdraw",
+      "correction",
+      """
+        new.overdraws = (
+          exists (select 1 from quota where id = new.quota_id and used_tonnes > cap_tonnes)
+          and new.dry_tonnes > coalesce(
+            (select case when c.quota_id = new.quota_id then c.dry_tonnes else 0 end
+              from correction c where c.landing_id = new.landing_id and c.id < new.id
+              order by c.id desc limit 1),
+            (select case when l.quota_id = new.quota_id then l.dry_tonnes else 0 end
+              from landing l where l.id = new.landing_id)))
+        """,
+    ).ignorable(),
   ]
 }

@@ -62,13 +62,19 @@ test "the database refuses a landing that breaks a rule" {
 }
 
 // What the server would write for a correction of landing 1, if it checked nothing.
-fn correct(section_id: Int, quota_id: Int, tonnes: Int, day: Int = 0) -> List<Sql> {
+fn correct(
+  section_id: Int,
+  quota_id: Int,
+  tonnes: Int,
+  day: Int = 0,
+  overdraws: Bool = false,
+) -> List<Sql> {
   [
     """
       with corrected as (
         insert into correction (landing_id, inspector_id, reason, overdraws, section_id, landed_on,
           wet_kg, water_fraction, season_id, quota_id, dry_tonnes)
-        select 1, account.id, 'Checked', false, {section_id}, starts_on + {day}::int,
+        select 1, account.id, 'Checked', {overdraws}, {section_id}, starts_on + {day}::int,
           {tonnes * 1000}::bigint, 0, season_id, quota.id, {tonnes}::bigint
         from account, quota join season on season.id = season_id
         where role = 'inspector' and quota.id = {quota_id}
@@ -94,6 +100,33 @@ test "the database refuses a landing or a correction that's dated outside its se
     for tonnes in [2, 0] {
       expect outcome(correct(skerry, 2, tonnes, day: outside)).contains("correction_is_in_season")
       expect outcome(correct(skerry, 2, tonnes, day: inside)) == "saved"
+    }
+  })
+}
+
+test "the database refuses a correction whose flag is wrong, either way" {
+  with_shore(shore => {
+    (skerry, reef) = (shore.skerry, scene.new_section(shore.max, "Reef"))
+    small = scene.post_quota(shore.max, 3, [reef], 2).int_at("id")
+    _ = post_landing(shore.ann.client, skerry, 4)
+    _ = post_landing(shore.bo.client, skerry, 6)
+    expect shore.max.patch("/quotas/3", `{"cap_tonnes":5}`).status() == 200
+
+    // Quota 3 is now overdrawn with or without Ann's landing. The first correction is compared with
+    // what she declared, and each later one with the one before.
+    first = each((skerry, 3, 4, false), (skerry, 3, 5, true), (reef, small, 3, true))
+    for (section, quota, tonnes, overdraws) in [
+      first,
+      (skerry, 3, 7, true),
+      (skerry, 3, 7, false),
+      (skerry, 3, 6, false),
+      (reef, small, 2, false),  // It fits exactly, though the quota that it left is still over.
+      (skerry, 3, 1, true),     // It's lighter, but all of it is new to this quota.
+      (skerry, 2, 11, true),
+    ] {
+      expect outcome(correct(section, quota, tonnes, overdraws: not overdraws))
+        .contains("correction_flags_overdraw")
+      expect outcome(correct(section, quota, tonnes, overdraws: overdraws)) == "saved"
     }
   })
 }
