@@ -21,3 +21,10 @@ expect adjust(having_used(12), on(1, 2), on(1, 1)) == fits(11)
 // A landing that moves is taken off one quota, and put on the other in full.
 expect adjust(having_used(9), on(1, 2), on(2, 5)) == fits(7)
 expect adjust(having_used(9), on(2, 5), on(1, 2)) == flagged(11)
+
+test "a move is flagged by the quota that it goes to, whichever is listed first" {
+  (roomy, overdrawn) = (having_used(2), Quota { ..having_used(20), id: 2 })
+  quotas = each([roomy, overdrawn], [overdrawn, roomy])
+  expect settle(quotas, on(1, 2), on(2, 1)).overdraws
+  expect not settle(quotas, on(2, 1), on(1, 8)).overdraws
+}

@@ -42,16 +42,16 @@ pub fn replace_charge(
     where landing_id = {landing_id}
     """)
 
-  var overdraws = false
-  for quota in tx.all<Quota>(
+  quotas = tx.all<Quota>(
     "select * from {access.quotas()} where id in ({before.quota_id}, {after.quota_id})"
-  ) {
-    adjusted = adjustment.adjust(quota, before, after)
-    tx.must_change(
-      "update {access.quotas_for_ledger()} set used_tonnes = {adjusted.used_tonnes} where id = {quota.id}"
-    )
-    if adjusted.overdraws { overdraws = true }
+  )
+  settlement = adjustment.settle(quotas, before, after)
+  for quota in settlement.quotas {
+    tx.must_change("""
+      update {access.quotas_for_ledger()} set used_tonnes = {quota.balance.used_tonnes}
+      where id = {quota.id}
+      """)
   }
 
-  overdraws
+  settlement.overdraws
 }

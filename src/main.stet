@@ -10,7 +10,7 @@
 //    charge_is_kept, charge_keeps_its_landing and charge_follows_the_record.
 // 5. Corrections: only an Inspector can write one, and landing_is_final, landing_is_kept,
 //    correction_is_final and correction_is_kept.
-// 6. The flag: adjustment.adjust, and correction_flags_overdraw.
+// 6. The flag: adjustment.settle, and correction_flags_overdraw.
 // 7. Privacy: a statement gets its rows from access.stet, and access.tests tries each route.
 
 import cores
