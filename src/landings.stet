@@ -1,6 +1,7 @@
 // Harvesters declare landings, which are then shown with their corrections. A refused one leaves no
 // record.
 import error
+import format { Flat }
 import json { Json }
 import sql { Row }
 import server/db { Page, Tx }
@@ -45,21 +46,35 @@ fn Declared.with_history(self, corrections: [Correction]) -> Landing {
 
 // It's the declarant's turn, so nobody can change the standing before this commits.
 fn declare(declarant: Declarant, edit tx: Tx, load: Load) -> Created<Landing> {
+  // A load that's answered as accepted has been saved once, and charged once.
+  claim if succeeds {
+    save.calls.size == 1 and ledger.add_charge.calls.size == 1 and ledger.add_charge returned _
+  }
+
+  // Nothing here turns away a load that the rules accept.
+  claim after rules.accept(_, _, _) returned _ { save called }
+
   harvester = declarant.harvester
   standing = standings.find(edit tx, harvester, load.section_id, load.landed_on)
   charge = rules.accept(load, standing, shore_time.today()) catch refusal {
     fail refusal.as_error()
   }
 
-  declared = row.required(tx.execute_one<Declared>("""
+  entry = Entry { load: Flat(load), charge: Flat(charge) }
+  declared = save(edit tx, declarant, entry)
+  ledger.add_charge(edit tx, declared.id, entry)
+  Created(declared.with_history([]))
+}
+
+fn save(edit tx: Tx, declarant: Declarant, entry: Entry) -> Declared {
+  (load, charge) = (entry.load.value, entry.charge.value)
+  row.required(tx.execute_one<Declared>("""
     insert into {declarant.landings()}
       (harvester_id, section_id, landed_on, wet_kg, water_fraction, season_id, quota_id, dry_tonnes)
-    values ({harvester.id}, {load.section_id}, {load.landed_on}, {load.wet_kg},
+    values ({declarant.harvester.id}, {load.section_id}, {load.landed_on}, {load.wet_kg},
       {load.water_fraction}, {charge.season_id}, {charge.quota_id}, {charge.dry_tonnes})
     returning *
     """))
-  ledger.add_charge(edit tx, declared.id, declared.original)
-  Created(declared.with_history([]))
 }
 
 fn show_landing(user: User, edit tx: Tx, id: Int) -> Landing {

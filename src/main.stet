@@ -25,12 +25,40 @@ import ./accounts
 import ./corrections
 import ./database
 import ./landings
+import ./ledger
 import ./licenses
 import ./quotas
+import ./rules
 import ./seasons
 import ./sections
 import ./shore_time
 import ./standings
+
+// ## What's proved of every route, including any that's added later
+
+// A declaration's facts are read only once it's that writer's turn.
+claim before standings.find(_, _, _, _) inside db.change { access.wait_for_turn returned _ }
+
+// A landing is saved just as it was accepted, on the facts for its own harvester, section and date.
+claim before landings.save(_, declarant, entry) inside db.change {
+  any standings.find(_, harvester, section_id, day) returned found {
+    harvester.id == declarant.harvester.id
+      and section_id == entry.load.value.section_id
+      and day == entry.load.value.landed_on
+      and any rules.accept(load, standing, _) returned charge {
+        load == entry.load.value and standing == found and charge == entry.charge.value
+      }
+  }
+}
+
+claim never uses access.Declarant.landings except [landings.save]
+
+// The ledger is given the same figures.
+claim before ledger.add_charge(_, landing_id, entry) inside db.change {
+  any landings.save(_, _, saved) returned declared { declared.id == landing_id and saved == entry }
+}
+
+// ## The server
 
 fn add_routes(edit router: http.Router<Text>) {
   accounts.add_routes(edit router)
