@@ -293,7 +293,11 @@ pub Corrections is row_ids.Table {
   fn column() -> row_ids.Column { Corrections.whole().ids_in("id") }
 }
 
-pub fn Inspector.corrections(self) -> sql.Writable<Corrections, sql.Everyone> { Corrections.rows() }
+pub fn Inspector.corrections(self) -> sql.Rows<Corrections> { Corrections.rows().read_only() }
+
+pub fn Inspector.writable_corrections(self) -> sql.Writable<Corrections, sql.Everyone> {
+  Corrections.rows()
+}
 
 // They're seen by whoever sees their landing.
 pub fn visible_corrections(user: User) -> sql.Rows<Corrections> {

@@ -15,7 +15,7 @@ import ./fields { Paging }
 import ./ledger { Entry }
 import ./rules { Charge, Load, Refusal }
 import ./shore_time
-import ./weights { WaterFraction, WetWeight }
+import ./weights { WaterFraction, WetWeight, dry_weight }
 
 pub fn add_routes(edit router: http.Router<Text>) {
   router.read("GET /corrections", list_corrections)
@@ -65,6 +65,11 @@ fn Findings.applied_to(self, load: Load) -> Load {
 
 // A correction records what happened, so no license, rest or cap stands in its way.
 fn correct(inspector: Inspector, edit tx: Tx, id: Int, findings: Findings) -> Created<Correction> {
+  // A correction that's answered as made has been saved once, and has moved the balance once.
+  claim if succeeds {
+    save returned _ and save.calls.size == 1 and ledger.replace_charge.calls.size == 1
+  }
+
   before = current_entry(edit tx, inspector, id)
   load = findings.applied_to(before.load.value)
   if load == before.load.value {
@@ -78,16 +83,27 @@ fn correct(inspector: Inspector, edit tx: Tx, id: Int, findings: Findings) -> Cr
   charge = find_charge(edit tx, load)
   after = Entry { load: Flat(load), charge: Flat(charge) }
   overdraws = ledger.replace_charge(edit tx, inspector, id, before.charge.value, after)
+  Created(save(edit tx, inspector, id, findings.reason, after, overdraws))
+}
 
-  Created(row.required(tx.execute_one<Correction>("""
-    insert into {inspector.corrections()}
+fn save(
+  edit tx: Tx,
+  inspector: Inspector,
+  landing_id: Int,
+  reason: Str,
+  corrected: Entry,
+  overdraws: Bool,
+) -> Correction {
+  (load, charge) = (corrected.load.value, corrected.charge.value)
+  row.required(tx.execute_one<Correction>("""
+    insert into {inspector.writable_corrections()}
       (landing_id, inspector_id, reason, overdraws,
         section_id, landed_on, wet_kg, water_fraction, season_id, quota_id, dry_tonnes)
-    values ({id}, {inspector.id}, {findings.reason}, {overdraws},
+    values ({landing_id}, {inspector.id}, {reason}, {overdraws},
       {load.section_id}, {load.landed_on}, {load.wet_kg}, {load.water_fraction},
       {charge.season_id}, {charge.quota_id}, {charge.dry_tonnes})
     returning *
-    """)))
+    """))
 }
 
 fn current_entry(edit tx: Tx, inspector: Inspector, id: Int) -> Entry {
@@ -101,6 +117,10 @@ fn current_entry(edit tx: Tx, inspector: Inspector, id: Int) -> Entry {
 data Cover is Row { quota_id: Int, season_id: Int }
 
 fn find_charge(edit tx: Tx, load: Load) -> Charge {
+  claim if succeeds {
+    result.dry_tonnes == dry_weight(load.wet_kg, load.water_fraction)
+  }
+
   cover = tx.one<Cover>("""
     select quota_id, season_id from {access.quota_sections()}
     join {access.seasons()} on season.id = quota_section.season_id

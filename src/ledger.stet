@@ -34,6 +34,12 @@ pub fn replace_charge(
   before: Charge,
   entry: Entry,
 ) -> Bool {
+  claim if succeeds {
+    any adjustment.settle(_, from, to) returned settlement {
+      from == before and to == entry.charge.value and result == settlement.overdraws
+    }
+  }
+
   (load, after) = (entry.load.value, entry.charge.value)
   tx.must_change("""
     update {access.charges_for_ledger()}

@@ -36,8 +36,9 @@ import ./standings
 
 // ## What's proved of every route, including any that's added later
 
-// A declaration's facts are read only once it's that writer's turn.
+// The facts for a declaration or a correction are read only once it's that writer's turn.
 claim before standings.find(_, _, _, _) inside db.change { access.wait_for_turn returned _ }
+claim before corrections.current_entry(_, _, _) inside db.change { access.wait_for_turn returned _ }
 
 // A landing is saved just as it was accepted, on the facts for its own harvester, section and date.
 claim before landings.save(_, declarant, entry) inside db.change {
@@ -57,6 +58,22 @@ claim never uses access.Declarant.landings except [landings.save]
 claim before ledger.add_charge(_, landing_id, entry) inside db.change {
   any landings.save(_, _, saved) returned declared { declared.id == landing_id and saved == entry }
 }
+
+// A correction takes off the balance what it found that same landing to be charged.
+claim before ledger.replace_charge(_, _, landing_id, was, _) inside db.change {
+  any corrections.current_entry(_, _, id) returned found {
+    id == landing_id and found.charge.value == was
+  }
+}
+
+// It's saved with the figures that the ledger was given, and the flag that the ledger gave back.
+claim before corrections.save(_, _, landing_id, _, corrected, overdraws) inside db.change {
+  any ledger.replace_charge(_, _, id, _, entry) returned flag {
+    id == landing_id and entry == corrected and flag == overdraws
+  }
+}
+
+claim never uses access.Inspector.writable_corrections except [corrections.save]
 
 // ## The server
 
