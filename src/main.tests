@@ -1,133 +1,324 @@
 // Compares the whole server with a plain model of the spec, which calls none of the server's code.
 import json
 import keys
-import server/scenarios { Reply }
-import ./scene { Shore, with_shore }
+import time { Date }
+import server/scenarios { Reply, TestClient }
+import ./scene { Person, add_person }
 
 with scenarios
 with keys.Keys, KeyChecks = scene.server_keys()
 
-// The values are few and small, so that generated steps often meet each other and the caps.
-type Pair = Int where 0 <= it <= 1
-type Year = Int where 2025 <= it <= 2027
-type Few = Int where 0 <= it <= 6
+// The calendar has eleven days and weights are a few grams, so that generated steps often meet each
+// other, the caps, the rounding, and the ends of seasons and licenses.
+type Harvester = Int where 0 <= it <= 1
+type Section = Int where 0 <= it <= 2
+type Day = Int where 0 <= it <= 10
+type Few = Int where 0 <= it <= 9
 
-data Haul { section: Pair, year: Year, tonnes: Few }
+const today: Day = 8
 
-type Step =
-  | land(harvester: Pair, haul: Haul)
-  | correct(landing: Few, haul: Haul)
-  | set_cap(year: Year, tonnes: Few)
-  | set_fallow(section: Pair, seasons: Few)
-  | revoke(harvester: Pair, section: Pair)
-
-type Steps = List<Step> where it.size <= 24
-
-data Model {
-  landings: List<(Int, Haul)> = [],
-  caps: Map<Int, Int> = Map(),
-  fallow: List<Int> = [1, 0],
-  revoked: List<(Int, Int)> = [],
+fn date(day: Day) -> Text {
+  "{Date.of(2027, 3, 1)?.plus_days(day - today) else panic("that's a date")}"
 }
 
-fn Model.left(self, year: Int) -> Int {
-  (@caps.get(year) else 10)
-    - @landings.sum(((_, haul)) => if haul.year == year { haul.tonnes } else { 0 })
+fn tonnes(grams: Int) -> Text {
+  "{if grams < 0 { "-" } else { "" }}0.{grams.abs().zero_pad(6)}"
 }
 
-fn Model.is_open(self, section: Int, year: Int) -> Bool {
-  breaks_a_rest = @landings.any(((_, cut)) => {
-    cut.section == section and cut.tonnes > 0 and 1 <= (cut.year - year).abs() <= @fallow[section]
-  })
-
-  not breaks_a_rest and @left(year) > 0
+table Water  | parts_in_10_000: Int {
+  dry        | 0
+  trace      | 1
+  third      | 3333
+  half       | 5000
+  nearly_all | 9999
 }
 
-fn Shore.harvester(self, index: Pair) -> scene.Person {
-  if index == 0 { @ann } else { @bo }
+data Haul { section: Section, day: Day, wet_grams: Few, water: Water }
+
+// The fewest whole grams that aren't under the exact weight.
+fn Haul.dry_grams(self) -> Int {
+  var grams = 0
+  while grams * 10_000 < @wet_grams * (10_000 - @water.parts_in_10_000) { grams += 1 }
+  grams
 }
 
-fn Shore.section(self, index: Pair) -> Int {
-  if index == 0 { @skerry } else { @voe }
+// Which of a haul's figures are sent.
+type Figures = section | day | wet | water | all_four
+
+fn Haul.json_members(self, figures: Figures) -> Text {
+  members: List<Text> = [
+    "\"section_id\":{@section + 1}",
+    "\"landed_on\":\"{date(@day)}\"",
+    "\"wet_kg\":0.{@wet_grams.zero_pad(3)}",
+    "\"water_fraction\":0.{@water.parts_in_10_000.zero_pad(4)}",
+  ]
+
+  if figures == :all_four { members.join(",") } else { members[Int(figures)] }
 }
 
-// Three quarters of it is water.
-fn Shore.figures(self, haul: Haul) -> Text {
-  """
-    "section_id":{@section(haul.section)},"landed_on":"{haul.year}-02-01",
-    "wet_kg":{haul.tonnes * 4000},"water_fraction":0.75
-    """
-}
-
-fn Model.land(edit self, shore: Shore, harvester: Pair, haul: Haul) {
-  reply = shore.harvester(harvester).client.post("/landings", "\{{shore.figures(haul)}}")
-  if haul.tonnes == 0 {
-    expect reply.status() == 400
-  } else if @revoked.has((harvester, haul.section)) {
-    expect reply.status() == 403
-  } else if not @is_open(haul.section, haul.year) or haul.tonnes > @left(haul.year) {
-    expect reply.status() == 409
-  } else {
-    @landings.push((reply.int_at("id"), haul))
+fn Haul.corrected(self, figures: Figures, found: Haul) -> Haul {
+  match figures {
+    :section => Haul { ..self, section: found.section }
+    :day => Haul { ..self, day: found.day }
+    :wet => Haul { ..self, wet_grams: found.wet_grams }
+    :water => Haul { ..self, water: found.water }
+    :all_four => found
   }
 }
 
-fn Model.correct(edit self, shore: Shore, at: Int, haul: Haul) {
-  (id, before) = @landings[at]
-  reply = scene.post_correction(shore.ida, id, shore.figures(haul))
-  if haul == before {
-    expect reply.status() == 409
+data Days { first: Day, last: Day }
+
+fn days(a: Day, b: Day) -> Days { Days { first: min(a, b), last: max(a, b) } }
+fn Days.has(self, day: Day) -> Bool { @first <= day <= @last }
+
+// A `u8` picks a row, counting round those that there are.
+type Step =
+  | land(harvester: Harvester, haul: Haul)
+  | correct(landing: u8, figures: Figures, found: Haul)
+  | set_cap(quota: u8, grams: Few)
+  | set_fallow(section: Section, seasons: Few)
+  | license(harvester: Harvester, section: Section, from: Day, until: Day)
+  | revoke(license: u8)
+  | move_season(season: u8, from: Day, until: Day)
+
+// ## The model
+
+data Quota { season: Int, sections: List<Int>, cap_grams: Int = 8 }
+data License { harvester: Harvester, section: Section, days: Days, is_revoked: Bool = false }
+data Landing { harvester: Harvester, original: Haul, current: Haul, flags: List<Bool> = [] }
+data People { max: TestClient, ida: TestClient, harvesters: List<Person> }
+
+// A row's id on the server is one more than its index here.
+data Model {
+  people: People,
+  seasons: List<Days> = [days(1, 3), days(4, 5), days(7, 9), days(10, 10)],
+  fallow: List<Int> = [1, 0, 0],
+  quotas: List<Quota> = [
+    Quota { season: 0, sections: [0, 1] },
+    Quota { season: 0, sections: [2] },
+    Quota { season: 1, sections: [0] },
+    Quota { season: 1, sections: [1, 2] },
+    Quota { season: 2, sections: [0, 2] },
+    Quota { season: 3, sections: [0, 1, 2] },
+  ],
+  licenses: List<License> = [],
+  landings: List<Landing> = [],
+}
+
+fn Model.season_on(self, day: Day) -> Int? { @seasons.find_where(season => season.has(day)) }
+
+fn Model.quota_for(self, section: Section, day: Day) -> Int? {
+  season = try @season_on(day)
+  @quotas.find_where(quota => quota.season == season and quota.sections.has(section))
+}
+
+fn Model.left(self, quota: Int) -> Int {
+  hauls = @landings.map(landing => landing.current)
+  charged = hauls.filter(haul => @quota_for(haul.section, haul.day) == quota)
+  @quotas[quota].cap_grams - charged.sum(haul => haul.dry_grams())
+}
+
+fn Model.is_licensed(self, harvester: Harvester, section: Section, day: Day) -> Bool {
+  @licenses.any(license => {
+    (license.harvester, license.section) == (harvester, section)
+      and license.days.has(day)
+      and not license.is_revoked
+  })
+}
+
+fn Model.why_closed(self, section: Section, day: Day) -> Text? {
+  season = @season_on(day) else return "out_of_season"
+  cuts = @landings
+    .filter(landing => landing.current.section == section and landing.current.wet_grams > 0)
+    .filter_map(landing => @season_on(landing.current.day))
+  if cuts.any(cut => 1 <= season - cut <= @fallow[section]) { return "resting" }
+  if cuts.any(cut => 1 <= cut - season <= @fallow[section]) { return "cut_since" }
+
+  quota = @quota_for(section, day) else return "no_quota"
+  if @left(quota) <= 0 { return "quota_spent" }
+  none
+}
+
+fn Model.why_refused(self, harvester: Harvester, haul: Haul) -> Text? {
+  if haul.wet_grams == 0 { return "empty_load" }
+  if haul.day > today { return "future_date" }
+  if not @is_licensed(harvester, haul.section, haul.day) { return "not_licensed" }
+  if @why_closed(haul.section, haul.day) is some(code) { return code }
+  if @quota_for(haul.section, haul.day) is some(quota) and haul.dry_grams() > @left(quota) {
+    return "over_quota"
+  }
+
+  none
+}
+
+// ## Steps, each taken on both
+
+fn Model.land(edit self, harvester: Harvester, haul: Haul) {
+  reply =
+    @people.harvesters[harvester].client.post("/landings", "\{{haul.json_members(:all_four)}}")
+  if @why_refused(harvester, haul) is some(code) {
+    expect_refusal(reply, code)
     return
   }
 
-  was_left = @left(haul.year)
-  @landings[at] = (id, haul)
-  expect reply.json_at("overdraws") == "{@left(haul.year) < min(was_left, 0)}"
+  @landings.push(Landing { harvester, original: haul, current: haul })
+  expect reply.status() == 201 and reply.json_at("original.dry_tonnes") == tonnes(haul.dry_grams())
 }
 
-fn Model.take_step(edit self, shore: Shore, step: Step) {
-  match step {
-    :land(harvester, haul) => @land(shore, harvester, haul)
-    :correct(landing, haul) => if not @landings.is_empty() {
-      @correct(shore, landing % @landings.size, haul)
-    }
-    :set_cap(year, tonnes) => {
-      _ = shore.max.patch("/quotas/{year - 2024}", json.object().put("cap_tonnes", tonnes).finish())
-      @caps[year] = tonnes
-    }
-    :set_fallow(section, seasons) => {
-      shore.set_fallow(shore.section(section), seasons)
-      @fallow[section] = seasons
-    }
-    :revoke(harvester, section) => {
-      filter = "harvester_id={shore.harvester(harvester).id}&section_id={shore.section(section)}"
-      id = shore.max.get("/licenses?{filter}").int_at("items.0.id")
-      _ = shore.max.post("/licenses/{id}/revoke", "")
-      @revoked.push((harvester, section))
-    }
+fn expect_refusal(reply: Reply, code: Str) {
+  expect reply.text_at("code") == code
+  expect reply.status() == match code {
+    "empty_load" | "future_date" => 400
+    "not_licensed" => 403
+    else => 409
   }
 }
 
-fn Model.expect_shown(self, shore: Shore, harvester: Pair, year: Int) {
-  shown = shore.harvester(harvester).client.get("/me/sections?on={year}-02-01")
-  sections = [0, 1].filter(section => not @revoked.has((harvester, section)))
+fn Model.correct(edit self, at: Int, figures: Figures, found: Haul) {
+  reply = scene.post_correction(@people.ida, at + 1, found.json_members(figures))
+  haul = @landings[at].current.corrected(figures, found)
+  if haul == @landings[at].current { return expect_refusal(reply, "nothing_changed") }
+  if haul.day > today { return expect_refusal(reply, "future_date") }
+  quota = @quota_for(haul.section, haul.day) else return expect_refusal(reply, "no_quota")
+
+  was_left = @left(quota)
+  @landings[at].current = haul
+  overdraws = @left(quota) < min(was_left, 0)
+  @landings[at].flags.push(overdraws)
+  expect reply.json_at("overdraws") == "{overdraws}"
+}
+
+fn Model.set_cap(edit self, at: Int, grams: Int) {
+  expect @people.max.patch("/quotas/{at + 1}", "\{\"cap_tonnes\":{tonnes(grams)}}").status() == 200
+  @quotas[at].cap_grams = grams
+}
+
+fn Model.set_fallow(edit self, section: Section, seasons: Int) {
+  body = json.object().put("fallow_seasons", seasons).finish()
+  expect @people.max.patch("/sections/{section + 1}", body).status() == 200
+  @fallow[section] = seasons
+}
+
+fn Model.license(edit self, harvester: Harvester, section: Section, valid: Days) {
+  id = @people.harvesters[harvester].id
+  reply = scene.post_license(@people.max, id, section + 1, date(valid.first), date(valid.last))
+  @licenses.push(License { harvester, section, days: valid })
+  expect reply.int_at("id") == @licenses.size
+}
+
+fn Model.revoke(edit self, at: Int) {
+  expect @people.max.post("/licenses/{at + 1}/revoke", "").status() == 200
+  @licenses[at].is_revoked = true
+}
+
+fn Model.move_season(edit self, at: Int, moved: Days) {
+  is_in_order = @seasons[..at].all(earlier => earlier.last < moved.first)
+    and @seasons[at + 1..].all(later => moved.last < later.first)
+  strands_a_landing = @landings.any(landing => {
+    @seasons[at].has(landing.current.day) and not moved.has(landing.current.day)
+  })
+
+  is_allowed = is_in_order and not strands_a_landing
+  body = json.object().put("starts_on", date(moved.first)).put("ends_on", date(moved.last)).finish()
+  expect @people.max.patch("/seasons/{at + 1}", body).status() == if is_allowed { 200 } else { 409 }
+  if is_allowed { @seasons[at] = moved }
+}
+
+fn Model.take_step(edit self, step: Step) {
+  match step {
+    :land(harvester, haul) => @land(harvester, haul)
+    :correct(landing, figures, found) => if not @landings.is_empty() {
+      @correct(Int(landing) % @landings.size, figures, found)
+    }
+    :set_cap(quota, grams) => @set_cap(Int(quota) % @quotas.size, grams)
+    :set_fallow(section, seasons) => @set_fallow(section, seasons)
+    :license(harvester, section, from, until) => @license(harvester, section, days(from, until))
+    :revoke(license) => @revoke(Int(license) % @licenses.size)
+    :move_season(season, from, until) =>
+      @move_season(Int(season) % @seasons.size, days(from, until))
+  }
+}
+
+// ## What the server shows
+
+fn Model.expect_sections(self, harvester: Harvester, day: Day) {
+  shown = @people.harvesters[harvester].client.get("/me/sections?on={date(day)}")
+  sections = [0, 1, 2].filter(section => @is_licensed(harvester, section, day))
   expect shown.int_at("items.size") == sections.size
   for at, section in sections {
-    expect shown.int_at("items.{at}.section_id") == shore.section(section)
-    expect shown.json_at("items.{at}.is_open") == "{@is_open(section, year)}"
-    expect shown.json_at("items.{at}.remaining_tonnes") == "{@left(year)}.000000"
+    why_closed = @why_closed(section, day)
+    remaining = @quota_for(section, day).map(quota => tonnes(@left(quota))) else "null"
+    expect shown.int_at("items.{at}.section_id") == section + 1
+    expect shown.json_at("items.{at}.is_open") == "{why_closed is none}"
+    expect shown.json_at("items.{at}.closed_because")
+      == (why_closed.map(code => json.quote(code)) else "null")
+    expect shown.json_at("items.{at}.remaining_tonnes") == remaining
   }
 }
+
+fn Model.expect_landings(self, harvester: Harvester) {
+  shown = @people.harvesters[harvester].client.get("/landings?limit=200")
+  own = @landings.filter(landing => landing.harvester == harvester)
+  expect shown.int_at("items.size") == own.size
+  for at, landing in own {
+    expect shown.json_at("items.{at}.original").contains(landing.original.json_members(:all_four))
+    expect shown.json_at("items.{at}.current").contains(landing.current.json_members(:all_four))
+    expect shown.json_at("items.{at}.current.dry_tonnes") == tonnes(landing.current.dry_grams())
+    expect shown.int_at("items.{at}.corrections.size") == landing.flags.size
+    for nth, flag in landing.flags {
+      expect shown.json_at("items.{at}.corrections.{nth}.overdraws") == "{flag}"
+    }
+  }
+}
+
+fn Model.expect_quotas(self) {
+  shown = @people.max.get("/quotas")
+  for at in 0..@quotas.size {
+    expect shown.json_at("items.{at}.remaining_tonnes") == tonnes(@left(at))
+    expect shown.json_at("items.{at}.is_overdrawn") == "{@left(at) < 0}"
+  }
+}
+
+fn set_up() -> Model {
+  (max, ida) = (add_person("max", :manager).client, add_person("ida", :inspector).client)
+  harvesters = ["ann", "bo"].map(name => add_person(name, :harvester))
+  var model = Model { people: People { max, ida, harvesters } }
+  for season in model.seasons {
+    _ = scene.post_season(max, date(season.first), date(season.last))
+  }
+
+  for section, seasons in model.fallow { _ = scene.new_section(max, "Section {section}", seasons) }
+  for at, quota in copy model.quotas {
+    _ = scene.post_quota(max, quota.season + 1, quota.sections.map(section => section + 1), 0)
+    model.set_cap(at, quota.cap_grams)
+  }
+
+  for section in 0..3 { model.license(0, section, days(0, 10)) }
+
+  // Bo's lapse in the middle of a season, and on the first and last day of one.
+  for section, valid in [days(2, 7), days(1, 5), days(4, 8)] { model.license(1, section, valid) }
+  model
+}
+
+// Takes some steps on a new server, and then compares all that it shows.
+fn compare(take_steps: fn(edit Model)) {
+  scene.with_server(() => {
+    var model = set_up()
+    take_steps(edit model)
+
+    model.expect_quotas()
+    for harvester in 0..2 {
+      model.expect_landings(harvester)
+      for day in 0..=10 { model.expect_sections(harvester, day) }
+    }
+  })
+}
+
+type Steps = List<Step> where it.size <= 24
 
 test "the server agrees with a plain list of landings" (steps: Steps) {
   set_time_limit(5m)
-  with_shore(shore => {
-    shore.set_fallow(shore.skerry, 1)
-    var model = Model {}
-    for step in steps { model.take_step(shore, step) }
-    for year in 2025..=2029 {
-      model.expect_shown(shore, 0, year)
-      model.expect_shown(shore, 1, year)
-    }
+  compare(model => {
+    for step in steps { model.take_step(step) }
   })
 }
