@@ -1,6 +1,7 @@
 // Compares the whole server with a plain model of the spec, which calls none of the server's code.
 import json
 import keys
+import random
 import time { Date }
 import server/scenarios { Reply, TestClient }
 import ./scene { Person, add_person }
@@ -320,5 +321,69 @@ test "the server agrees with a plain list of landings" (steps: Steps) {
   set_time_limit(5m)
   compare(model => {
     for step in steps { model.take_step(step) }
+  })
+}
+
+// Generated steps are few and lean to small values, so the tests below make sure of the edges.
+
+test "it agrees on each day of each season and license, and on the days either side" {
+  compare(model => {
+    model.set_fallow(0, each(0, 1, 2))
+    for quota in 0..model.quotas.size { model.set_cap(quota, 99) }
+    for day in 0..=10 {
+      for section in 0..3 {
+        for harvester in 0..2 {
+          model.land(harvester, Haul { section, day, wet_grams: 1, water: :half })
+        }
+      }
+    }
+  })
+}
+
+test "it agrees as a landing is moved to each section and day, among quotas that are nearly full" {
+  compare(model => {
+    for section in 0..3 {
+      model.land(0, Haul { section, day: 4, wet_grams: 5, water: :third })
+    }
+
+    model.set_cap(3, each(8, 3))
+    for day in 0..=10 {
+      for section in 0..3 {
+        model.correct(0, :all_four, Haul { section, day, wet_grams: 9, water: :half })
+        model.expect_quotas()
+      }
+    }
+
+    expect model.landings[0].flags.has(true) and model.landings[0].flags.has(false)
+  })
+}
+
+fn random_step(edit rng: random.Rng) -> Step {
+  (harvester, section, row) = (rng.below(2), rng.below(3), u8(rng.below(256)))
+  (day, other_day) = (rng.below(11), rng.below(11))
+  haul = Haul {
+    section,
+    day,
+    wet_grams: rng.below(10),
+    water: Water.all[rng.below(Water.all.size)],
+  }
+
+  match rng.below(20) {
+    0..=6 => :land(harvester, haul)
+    7..=11 => :correct(row, Figures.all[rng.below(Figures.all.size)], haul)
+    12 => :correct(row, :wet, Haul { ..haul, wet_grams: 0 })
+    13 => :set_cap(row, rng.below(10))
+    14 => :set_fallow(section, rng.below(3))
+    15 => :license(harvester, section, day, other_day)
+    16 => :revoke(row)
+    else => :move_season(row, day, min(day + rng.below(4), 10))
+  }
+}
+
+test "it agrees over a long run" {
+  set_time_limit(5m)
+  var rng = random.new(each(1, 2, 3))
+  compare(model => {
+    for _ in 0..200 { model.take_step(random_step(edit rng)) }
   })
 }
