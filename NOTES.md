@@ -10,6 +10,9 @@
   lengthen or end a rest that has begun.
 - **Who makes accounts?** The spec doesn't say. A manager who could would be able to make an
   inspector and correct landings, so it's a fourth role, the admin, who can do nothing else.
+- **How much may harvesters learn of each other?** The spec doesn't say, so rule 7 lists it. A shared
+  balance is live, so someone who watches it sees each load's dry weight, and knows whose it is if
+  only two share the quota. Hiding the counts as well would take random ids, which changes the API.
 
 ## Rules that must always hold
 1. No landing takes more than is left of its quota, even when declarations arrive together.
@@ -18,7 +21,12 @@
 4. A quota is charged exactly the dry weight of its landings, as corrected: none twice, none missed.
 5. Only an inspector can correct a landing, and what was first declared is never lost.
 6. A correction that overdraws a quota is recorded and flagged, never hidden.
-7. A harvester can't see or use another harvester's licenses or landings.
+7. A harvester can't see or use another harvester's licenses or landings, or their corrections. No
+   reply, refusal or page's `next` depends on those, except through:
+   - how much of each quota has been used;
+   - for a section and a day that the harvester is licensed for, whether it's resting and through
+     which season, or else whether it's closed by a later cut (`cut_since`);
+   - how many licenses, landings or corrections came before each of their own, since ids count up.
 
 ## Other rules
 - Seasons don't overlap, and are added in order. There may be days between them, when all is closed.

@@ -11,7 +11,8 @@
 // 5. Corrections: only an Inspector can write one, and landing_is_final, landing_is_kept,
 //    correction_is_final and correction_is_kept.
 // 6. The flag: adjustment.settle, and correction_flags_overdraw.
-// 7. Privacy: a statement gets its rows from access.stet, and access.tests tries each route.
+// 7. Privacy: a statement gets its rows from access.stet. access.tests and privacy.tests try each
+//    route.
 
 import cores
 import keys

@@ -105,22 +105,22 @@ pub data Shore {
   quota: Int = 3,  // This season's.
 }
 
-pub fn with_shore(scene: fn(Shore)) {
-  with_server(() => {
-    (max, ida) = (add_person("max", :manager).client, add_person("ida", :inspector).client)
-    (ann, bo) = (add_person("ann", :harvester), add_person("bo", :harvester))
-    (skerry, voe) = (new_section(max, "Skerry"), new_section(max, "Voe"))
-    for year in 2025..=2029 {
-      season = post_season(max, "{year}-01-01", "{year}-12-31").int_at("id")
-      expect post_quota(max, season, [skerry, voe], 10).int_at("id") == season
-    }
+pub fn with_shore(scene: fn(Shore)) { with_server(() => scene(set_up_shore())) }
 
-    for harvester_id in [ann.id, bo.id] {
-      for section_id in [skerry, voe] { _ = post_license(max, harvester_id, section_id) }
-    }
+pub fn set_up_shore() -> Shore {
+  (max, ida) = (add_person("max", :manager).client, add_person("ida", :inspector).client)
+  (ann, bo) = (add_person("ann", :harvester), add_person("bo", :harvester))
+  (skerry, voe) = (new_section(max, "Skerry"), new_section(max, "Voe"))
+  for year in 2025..=2029 {
+    season = post_season(max, "{year}-01-01", "{year}-12-31").int_at("id")
+    expect post_quota(max, season, [skerry, voe], 10).int_at("id") == season
+  }
 
-    scene(Shore { max, ida, ann, bo, skerry, voe })
-  })
+  for harvester_id in [ann.id, bo.id] {
+    for section_id in [skerry, voe] { _ = post_license(max, harvester_id, section_id) }
+  }
+
+  Shore { max, ida, ann, bo, skerry, voe }
 }
 
 pub fn Shore.used(self, quota: Int = 3) -> Tonnes {

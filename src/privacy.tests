@@ -1,0 +1,162 @@
+// What a harvester may learn of others' records is listed under rule 7 in NOTES.md. Each test plays
+// two worlds that agree on that and differ in something else. Bo then tries every route in both,
+// and has to be sent the same bytes.
+import json
+import keys
+import server/scenarios { Reply }
+import server/two_worlds
+import ./scene { Shore, add_person, post_correction, post_landing, post_license }
+
+with scenarios
+with keys.Keys, KeyChecks = scene.server_keys()
+
+// Two of each, so that a page has a `next`.
+fn add_records_for_bo(shore: Shore) {
+  for _ in 0..2 {
+    _ = post_license(shore.max, shore.bo.id, shore.voe)
+    id = post_landing(shore.bo.client, shore.voe, 1, "2025-06-01").int_at("id")
+    expect post_correction(shore.ida, id, `"wet_kg":1000`).status() == 201
+  }
+}
+
+// Asks what `two_worlds` wouldn't think of: every page, every season, and loads that are refused.
+fn pry(shore: Shore) {
+  bo = shore.bo.client
+  for list in [
+    "/licenses?",
+    "/licenses?harvester_id={shore.ann.id}&",
+    "/landings?",
+    "/landings?harvester_id={shore.ann.id}&",
+    "/landings?quota_id=2&",
+    "/corrections?",
+    "/corrections?overdraws=true&",
+    "/me/sections?",
+  ] {
+    for limit in 1..=2 {
+      var page = bo.get("{list}limit={limit}")
+      while json.parse(page.body).at("next").opt_text() is some(next) {
+        page = bo.get("{list}limit={limit}&after={next}")
+      }
+
+      expect page.status() == 200
+    }
+  }
+
+  for id in 1..=8 {
+    _ = bo.get("/landings/{id}")
+    expect post_correction(bo, id, `"wet_kg":1`).status() == 403
+  }
+
+  for year in 2025..=2029 {
+    _ = bo.get("/me/sections?on={year}-02-01")
+    for section_id in 1..=4 {
+      expect post_landing(bo, section_id, 11, "{year}-02-01").status() is 400 | 403 | 409
+    }
+  }
+}
+
+// `first` and `second` have to add as many records as each other, since Bo's later ids count them.
+fn expect_alike(first: concurrent fn(Shore) -> Reply, second: concurrent fn(Shore) -> Reply) {
+  two_worlds.run(scene.with_server, worlds => {
+    shore = scene.set_up_shore()
+    shore.set_fallow(shore.skerry, 1)
+    add_records_for_bo(shore)
+    _ = worlds.secretly_either(
+      shore.ida,
+      [shore.bo.client],
+      () => succeeded(first(shore)),
+      () => succeeded(second(shore)),
+    )
+    add_records_for_bo(shore)
+    pry(shore)
+  })
+}
+
+fn succeeded(take reply: Reply) -> Reply {
+  expect reply.status() is 200 | 201
+  reply
+}
+
+test "a balance and a rest don't tell who cut, on which day, or in what loads" {
+  set_time_limit(5m)
+  expect_alike(
+    shore => {
+      _ = post_license(shore.max, add_person("cy", :harvester).id, shore.voe)
+      _ = succeeded(post_landing(shore.ann.client, shore.skerry, 1, "2026-01-01"))
+      post_landing(shore.ann.client, shore.skerry, 3, "2026-02-01")
+    },
+    shore => {
+      cy = add_person("cy", :harvester)
+      _ = post_license(shore.max, cy.id, shore.skerry)
+      _ = succeeded(post_landing(cy.client, shore.skerry, 2, "2026-12-31"))
+      post_landing(shore.ann.client, shore.voe, 2, "2026-07-01")
+    },
+  )
+}
+
+test "an overdrawn quota doesn't tell what was declared, or how it was corrected" {
+  set_time_limit(5m)
+  expect_alike(
+    shore => {
+      id = post_landing(shore.ann.client, shore.voe, 1, "2026-01-01").int_at("id")
+      post_correction(shore.ida, id, `"wet_kg":24000`)
+    },
+    shore => {
+      id = post_landing(shore.ann.client, shore.skerry, 8).int_at("id")
+      post_correction(
+        shore.ida,
+        id,
+        "\"section_id\":{shore.voe}," + `"landed_on":"2026-05-05","water_fraction":0.25`,
+      )
+    },
+  )
+}
+
+// Ann alone is licensed for two more sections, which share a quota. She cuts one of them.
+fn cut_where_bo_has_no_license(shore: Shore, which: Int) -> Reply {
+  sections = ["Reef", "Holm"].map(name => scene.new_section(shore.max, name, fallow_seasons: 1))
+  for section_id in sections { _ = post_license(shore.max, shore.ann.id, section_id) }
+  for season_id in 1..=3 { _ = scene.post_quota(shore.max, season_id, sections, 10) }
+  post_landing(shore.ann.client, sections[which], 1, "2026-01-01")
+}
+
+test "a rest doesn't show to a harvester who isn't licensed there" {
+  set_time_limit(5m)
+  expect_alike(
+    shore => cut_where_bo_has_no_license(shore, 0),
+    shore => cut_where_bo_has_no_license(shore, 1),
+  )
+}
+
+test "another's licenses and voided landing don't show at all, except in the ids of later records" {
+  set_time_limit(5m)
+  two_worlds.run(
+    scene.with_server,
+    worlds => {
+      shore = scene.set_up_shore()
+      shore.set_fallow(shore.skerry, 1)
+      add_records_for_bo(shore)
+      _ = worlds.secretly(shore.ann.client, [shore.bo.client], () => {
+        id = post_landing(shore.ann.client, shore.skerry, 10, "2026-01-01").int_at("id")
+        _ = succeeded(post_license(shore.max, shore.ann.id, shore.voe))
+        _ = succeeded(shore.max.post("/licenses/1/revoke", ""))
+        succeeded(post_correction(shore.ida, id, `"wet_kg":0`))
+      })
+
+      pry(shore)
+    },
+    // An accepted one has the next id. `pry` compares those that are refused.
+    except: ["POST /landings"],
+  )
+}
+
+test "another harvester's idempotency key doesn't fetch their landing" {
+  scene.with_shore(shore => {
+    for harvester in [shore.ann, shore.bo] {
+      client = harvester.client.with_header("idempotency-key", "load 1")
+      expect post_landing(client, shore.skerry, 1).int_at("harvester_id") == harvester.id
+    }
+
+    expect shore.used() == 2
+  })
+}
