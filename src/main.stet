@@ -12,7 +12,7 @@
 //    correction_is_final and correction_is_kept.
 // 6. The flag: adjustment.settle, and correction_flags_overdraw.
 // 7. Privacy: a statement gets its rows from access.stet. access.tests and privacy.tests try each
-//    route.
+//    route, and standings.cuts_show_only_as_rests is a proof about others' cuts.
 
 import cores
 import keys

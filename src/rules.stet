@@ -129,7 +129,7 @@ spec fn is_resting(standing: Standing) -> Bool {
 }
 
 // A cut in this season would have a full rest on each side.
-spec fn is_rested(standing: Standing) -> Bool {
+pub spec fn is_rested(standing: Standing) -> Bool {
   standing.season_id is some(season)
     and not is_resting(standing)
     and not (standing.next_cut is some(cut)
@@ -138,7 +138,7 @@ spec fn is_rested(standing: Standing) -> Bool {
 
 spec fn seasons_between(earlier: Int, later: Int) -> Int { later - earlier - 1 }
 
-spec fn has_room(standing: Standing, grams: Int) -> Bool {
+pub spec fn has_room(standing: Standing, grams: Int) -> Bool {
   standing.season_id is not none
     and standing.quota is some(quota)
     and quota.balance.used_tonnes.units + grams <= quota.balance.cap_tonnes.units

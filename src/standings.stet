@@ -9,7 +9,7 @@ import server/verbs { Verbs }
 import ./access { Harvester }
 import ./balance { Balance }
 import ./fields { FallowSeasons, Paging }
-import ./rules { Quota, Refusal, SeasonId, Standing }
+import ./rules { Charge, Load, Quota, Refusal, SeasonId, Standing }
 import ./shore_time
 import ./weights { Cap, Tonnes }
 
@@ -17,7 +17,7 @@ pub fn add_routes(edit router: http.Router<Text>) {
   router.read("GET /me/sections", list_own_sections)
 }
 
-data LicensedSection is Row {
+pub data LicensedSection is Row {
   section_id: Int,
   name: Text,
   fallow_seasons: FallowSeasons,
@@ -88,6 +88,14 @@ data SectionView {
 SectionView is Json { writes_null = true }
 
 fn LicensedSection.view(self) -> SectionView {
+  // It's shown as open just when it would take the smallest load, and with all that's left.
+  claim result.is_open == (rules.is_rested(@standing()) and rules.has_room(@standing(), grams: 1))
+  claim if @quota_id is not none and @cap_tonnes is some(cap) and @used_tonnes is some(used) {
+    result.remaining_tonnes is some(left) and left.units == cap.units - used.units
+  } else {
+    result.remaining_tonnes is none
+  }
+
   standing = @standing()
   closure = standing.closure()
   SectionView {
@@ -108,4 +116,40 @@ fn list_own_sections(harvester: Harvester, day: Day, paging: Paging) -> Page<Sec
   rows = licensed_sections(harvester, day.on else shore_time.today())
   page = db.page<LicensedSection>(rows, "section_id", paging.page())
   Page { items: page.items.map(section => section.view()), next: page.next }
+}
+
+// ## Privacy
+// The query reads other harvesters' nearest cuts, however long ago. Nothing calls this code, which
+// proves that neither the list nor a declaration's answer tells more of them than rule 7 allows.
+
+pub fn cuts_show_only_as_rests(
+  section: LicensedSection,
+  last_cut: SeasonId?,
+  next_cut: SeasonId?,
+  load: Load,
+  today: Date,
+) -> Bool fails nothing {
+  claim result
+
+  other = LicensedSection { ..section, last_cut, next_cut }
+  if other.known_rest() != section.known_rest() { return true }
+  other.view() == section.view() and other.answer(load, today) == section.answer(load, today)
+}
+
+type KnownRest = rested | resting_through(Int) | cut_since
+
+// This doesn't call rules.stet, or a mistake there would change what's allowed as well.
+fn LicensedSection.known_rest(self) -> KnownRest {
+  season = @season_id else return :rested
+  if @last_cut is some(cut) and season - cut <= @fallow_seasons {
+    return :resting_through(cut + @fallow_seasons)
+  }
+
+  if @next_cut is some(cut) and cut - season <= @fallow_seasons { :cut_since } else { :rested }
+}
+
+type Answer = accepted(Charge) | refused(Refusal)
+
+fn LicensedSection.answer(self, load: Load, today: Date) -> Answer {
+  :accepted(rules.accept(load, @standing(), today) catch refusal { return :refused(refusal) })
 }
