@@ -101,6 +101,8 @@ pub Declarant is verbs.Caller<Text> {
   fn enter(by: SignedIn<Text>, _request: http.Request) { rate.enforce(declarations, by.id) }
 
   fn admit(take by: SignedIn<Text>, _given: (), edit tx: Tx) -> Declarant {
+    claim if succeeds { by.role == Int(Role.harvester) and wait_for_turn returned _ }
+
     refuse_unless(by, :harvester)
     wait_for_turn(edit tx)
     Declarant { harvester: Harvester { id: account_id(by) } }
@@ -113,6 +115,8 @@ pub Inspector is verbs.Caller<Text> {
   checks = roles_other_than(:inspector)
 
   fn admit(take by: SignedIn<Text>, _given: (), edit tx: Tx) -> Inspector {
+    claim if succeeds { by.role == Int(Role.inspector) and wait_for_turn returned _ }
+
     refuse_unless(by, :inspector)
     wait_for_turn(edit tx)
     Inspector { id: account_id(by) }
@@ -125,6 +129,8 @@ pub Manager is verbs.Caller<Text> {
   checks = roles_other_than(:manager)
 
   fn admit(take by: SignedIn<Text>, _given: (), edit tx: Tx) -> Manager {
+    claim if succeeds { by.role == Int(Role.manager) and wait_for_turn returned _ }
+
     refuse_unless(by, :manager)
     wait_for_turn(edit tx)
     Manager { id: account_id(by) }

@@ -1,7 +1,7 @@
 import keys
 import tasks
-import server/scenarios
-import ./scene { add_person, post_correction, post_landing, post_license, with_shore }
+import server/scenarios { Reply }
+import ./scene { Shore, add_person, post_correction, post_landing, post_license, with_shore }
 
 with scenarios
 with keys.Keys, KeyChecks = scene.server_keys()
@@ -199,5 +199,49 @@ test "a rest is counted from the nearest cut, of several" {
     shore.set_fallow(shore.skerry, 1)
     expect ann.get("/me/sections?on=2028-01-01").int_at("items.0.rests_through_season_id") == 4
     expect ann.get("/me/sections?on=2025-01-01").text_at("items.0.closed_because") == "cut_since"
+  })
+}
+
+// Ann declares 3 tonnes while Max makes a change. Returns both replies.
+fn race(shore: Shore, change: concurrent fn() -> Reply) -> (Reply, Reply) {
+  replies = simulate(only: [], () => {
+    tasks.map_index(2, i => if i == 0 {
+      post_landing(shore.ann.client, shore.skerry, 3)
+    } else {
+      change()
+    })
+  })
+
+  (replies[0], replies[1])
+}
+
+test "of a landing and a change that takes away its season or its quota, just one is accepted" {
+  set_time_limit(5m)
+  shortens_season = each(true, false)
+  with_shore(shore => {
+    (landing, change) = race(shore, () => if shortens_season {
+      shore.max.patch("/seasons/3", `{"ends_on":"2027-02-28"}`)
+    } else {
+      shore.max.delete("/quotas/{shore.quota}")
+    })
+
+    if landing.status() == 201 {
+      expect change.status() == 409 and shore.used() == 3
+    } else {
+      expect landing.text_at("code") == if shortens_season { "out_of_season" } else { "no_quota" }
+      expect change.status() == if shortens_season { 200 } else { 204 }
+    }
+  })
+}
+
+test "a landing and a cut in its cap that arrive together are taken one after the other" {
+  set_time_limit(5m)
+  with_shore(shore => {
+    (landing, cut) = race(shore, () => shore.max.patch("/quotas/{shore.quota}", `{"cap_tonnes":2}`))
+    if landing.status() == 201 {
+      expect cut.json_at("is_overdrawn") == "true" and shore.used() == 3
+    } else {
+      expect landing.text_at("code") == "over_quota" and shore.used() == 0
+    }
   })
 }

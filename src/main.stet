@@ -8,7 +8,7 @@
 //    Rules 1 and 3 go by a row's season, under landing_is_in_season and correction_is_in_season.
 // 4. Balances: only ledger.stet changes one, under quota_adds_up, landing_is_charged,
 //    charge_is_kept, charge_keeps_its_landing and charge_follows_the_record.
-// 5. Corrections: only an Inspector can write one, and landing_is_final, landing_is_kept,
+// 5. Corrections: only an Inspector can write one, under landing_is_final, landing_is_kept,
 //    correction_is_final and correction_is_kept.
 // 6. The flag: adjustment.settle, and correction_flags_overdraw.
 // 7. Privacy: a statement gets its rows from access.stet. access.tests and privacy.tests try each
