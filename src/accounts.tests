@@ -1,4 +1,5 @@
 import keys
+import tasks
 import server/scenarios { anonymous }
 import ./scene { add_person, admin, with_server, with_token }
 
@@ -22,6 +23,23 @@ test "a token ends when it's replaced or revoked" {
     expect admin().post("/accounts/{ann.id}/token", "").status() == 201
     expect admin().delete("/accounts/{bo.id}/token").status() == 204
     expect ann.client.get("/me").status() == 401 and bo.client.get("/me").status() == 401
+  })
+}
+
+test "a correction that's still arriving when its inspector's token is revoked isn't saved" {
+  scene.with_shore(shore => {
+    ivo = add_person("ivo", :inspector)
+    id = scene.post_landing(shore.ann.client, shore.skerry, 2).int_at("id")
+    (correction, revocation) = tasks.all(
+      () => scene.post_correction(ivo.client.with_slow_body(1s), id, `"wet_kg":0`),
+      () => {
+        scenarios.wait(500ms)
+        admin().delete("/accounts/{ivo.id}/token")
+      },
+    )
+
+    expect revocation.status() == 204
+    expect correction.status() == 401 and shore.used() == 2
   })
 }
 
