@@ -1,5 +1,6 @@
 import keys
 import sim
+import tasks
 import server/access_test { Customer }
 import server/request_search
 import server/scenarios
@@ -77,4 +78,32 @@ test "each route keeps harvesters apart, and each role to its job" {
 test "no request gets a 500" (seed: sim.Seed) {
   set_time_limit(5m)
   request_search.run(with_season, seed, set_up_harvester, requests: 200)
+}
+
+// This finds each route by itself too. A caller is admitted before the body is parsed, so any will
+// do.
+test "no write gets in once its token has been revoked or replaced, though it began before" {
+  set_time_limit(5m)
+  (ending, ended) = each(("DELETE", 204), ("POST", 201))
+  scene.with_shore(_ => {
+    for (method, pattern) in scenarios.served_routes() {
+      if method == "GET" or pattern.starts_with("/accounts") { continue }
+
+      statuses = [Role.harvester, :inspector, :manager].map(role => {
+        person = add_person(role.name, role)
+        (write, _) = tasks.all(
+          () => person.client.with_slow_body(1s).call(method, pattern.replace(":id", "1"), `{ }`),
+          () => {
+            scenarios.wait(500ms)
+            expect scene.admin().call(ending, "/accounts/{person.id}/token", "").status() == ended
+          },
+        )
+
+        write.status()
+      })
+
+      // Two of them never had the role.
+      expect (pattern, statuses.sorted()) == (pattern, [401, 403, 403])
+    }
+  })
 }

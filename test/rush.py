@@ -108,6 +108,26 @@ def send_the_largest_figures(manager, inspector, harvesters):
     assert call(manager, "GET", f"/quotas/{quota}")[1]["used_tonnes"] == 10
 
 
+def revoke_in_a_rush(manager):
+    """Once a revocation is answered, none of that token's waiting writes is saved, on either copy."""
+    id, token = add_person("harvester")
+    quota, sections = set_up(manager, [(id, token)], "Dulse", 1000)
+    load = dict(section_id=sections[0], landed_on=DAY, wet_kg=1000, water_fraction=0)
+
+    def used():
+        return call(manager, "GET", f"/quotas/{quota}")[1]["used_tonnes"]
+
+    with concurrent.futures.ThreadPoolExecutor(100) as pool:
+        replies = [pool.submit(call, token, "POST", "/landings", load, n % 2) for n in range(400)]
+        concurrent.futures.wait(replies, return_when=concurrent.futures.FIRST_COMPLETED)
+        add(ADMIN, f"/accounts/{id}/token")
+        used_by_then = used()
+
+    outcomes = collections.Counter(reply.result()[0] for reply in replies)
+    assert outcomes == collections.Counter({201: used_by_then, 401: 400 - used_by_then}), (used_by_then, outcomes)
+    assert used() == used_by_then
+
+
 def misbehave(manager, harvesters):
     """Neither a client that stalls nor one that floods may keep others from their turn."""
     _, sections = set_up(manager, harvesters, "Wrack", 1)
@@ -137,6 +157,7 @@ try:
     add(manager, "/seasons", name="Short", starts_on=DAY, ends_on=DAY)
     race_for_a_quota(manager, inspector, harvesters)
     send_the_largest_figures(manager, inspector, harvesters)
+    revoke_in_a_rush(manager)
     misbehave(manager, harvesters)
 finally:
     for server in servers:
