@@ -27,6 +27,8 @@
    - for a section and a day that the harvester is licensed for, whether it's resting and through
      which season, or else whether it's closed by a later cut (`cut_since`);
    - how many licenses, landings or corrections came before each of their own, since ids count up.
+8. Once a token's revocation or replacement has been answered, nothing more is saved with that token,
+   even by a request that had already begun.
 
 ## Other rules
 - Seasons don't overlap, and are added in order. There may be days between them, when all is closed.

@@ -21,35 +21,48 @@ pub Role is Json
 pub Role is Row
 
 // The first migration adds this account, whose token is the setting ADMIN_TOKEN.
-const admin_id: Str = "1"
+const admin_id = 1
+
+// An account, and the stored token that it signed in with. The admin's isn't stored.
+pub type Bearer { account_id: Int, token_hash: List<u8>? }
+
+fn Bearer.name(self) -> Text { "{@account_id}" }
 
 data TokenOwner is Row { id: Int, role: Role }
 
-pub fn sign_in(request: http.SignInRequest, admin_token: keys.Key) -> auth.SignIn<Text> {
+pub fn sign_in(request: http.SignInRequest, admin_token: keys.Key) -> auth.SignIn<Bearer> {
   proof = auth.verify_key("ADMIN_TOKEN", request.bearer(), admin_token) catch e {
     return auth.key_unavailable(e)
   }
 
   if proof is not none {
-    return auth.by_proof_lookup(proof, _ => :found(copy admin_id, Int(Role.admin)))
+    return auth.by_proof_lookup_with_id(
+      proof,
+      _ => :found(Bearer { account_id: admin_id, token_hash: none }, Int(Role.admin)),
+      bearer => bearer.name(),
+    )
   }
 
-  auth.by_hash(request.bearer(), hash => {
-    owner = Accounts.whole().find_by_token<TokenOwner>("token_hash", hash) else return :unknown
-    :found("{owner.id}", Int(owner.role))
-  })
+  auth.by_hash_with_id(
+    request.bearer(),
+    hash => {
+      owner = Accounts.whole().find_by_token<TokenOwner>("token_hash", hash) else return :unknown
+      :found(Bearer { account_id: owner.id, token_hash: copy hash[..] }, Int(owner.role))
+    },
+    bearer => bearer.name(),
+  )
 }
 
 // Anyone who is signed in.
 pub check User { pub readonly id: Int, pub readonly role: Role }
 
-pub User is verbs.Caller<Text> {
+pub User is verbs.Caller<Bearer> {
   checks = []
   never_refuses = true
   may_write = false
 
-  fn admit(take by: SignedIn<Text>, _given: (), edit _tx: NoDatabase) -> User {
-    User { id: account_id(by), role: role_of(by) }
+  fn admit(take by: SignedIn<Bearer>, _given: (), edit _tx: NoDatabase) -> User {
+    User { id: by.id.account_id, role: role_of(by) }
   }
 }
 
@@ -58,17 +71,17 @@ fn User.is_official(self) -> Bool { @role is :inspector | :manager }
 
 pub check Harvester { pub readonly id: Int }
 
-pub Harvester is verbs.Caller<Text> {
+pub Harvester is verbs.Caller<Bearer> {
   checks = roles_other_than(:harvester)
   may_write = false
 
-  fn admit(take by: SignedIn<Text>, _given: (), edit _tx: NoDatabase) -> Harvester {
+  fn admit(take by: SignedIn<Bearer>, _given: (), edit _tx: NoDatabase) -> Harvester {
     refuse_unless(by, :harvester)
-    Harvester { id: account_id(by) }
+    Harvester { id: by.id.account_id }
   }
 }
 
-fn refuse_unless(by: SignedIn<Text>, role: Role) {
+fn refuse_unless(by: SignedIn<Bearer>, role: Role) {
   if role_of(by) != role {
     fail error.forbidden("This needs the role {role}.", code: "wrong_role")
   }
@@ -78,8 +91,9 @@ fn roles_other_than(role: Role) -> List<Str> {
   Role.all.filter(other => other != role).map(other => other.name)
 }
 
-fn account_id(by: SignedIn<Text>) -> Int { by.id.to_int() else panic("sign_in gives a row's id") }
-fn role_of(by: SignedIn<Text>) -> Role { Role.all.get(by.role) else panic("sign_in gives a role") }
+fn role_of(by: SignedIn<Bearer>) -> Role {
+  Role.all.get(by.role) else panic("sign_in gives a role")
+}
 
 // ## Callers who write
 // A Declarant, an Inspector or a Manager is admitted only once it's their turn, and keeps it until
@@ -87,7 +101,26 @@ fn role_of(by: SignedIn<Text>) -> Role { Role.all.get(by.role) else panic("sign_
 // server. Serializable transactions would also be correct, but every landing writes its quota's
 // row, so in a rush on a slow database they keep conflicting and some are turned away.
 
-fn wait_for_turn(edit tx: Tx) { _ = tx.one<Text>("select pg_advisory_xact_lock(1, 1)::text") }
+fn wait_for_turn(edit tx: Tx, bearer: Bearer) {
+  // The token may have ended since sign-in, so it's looked at again once the wait is over.
+  claim if succeeds { hold_token(bearer: bearer) returned true }
+  claim before hold_token(_, _) { lock_out_writers returned _ }
+
+  lock_out_writers(edit tx)
+  if not hold_token(edit tx, bearer) { fail error.new(401, code: "token_ended") }
+}
+
+fn lock_out_writers(edit tx: Tx) { _ = tx.one<Text>("select pg_advisory_xact_lock(1, 1)::text") }
+
+// Returns false if the token has been revoked or replaced. Otherwise that has to wait for the
+// commit.
+fn hold_token(edit tx: Tx, bearer: Bearer) -> Bool {
+  tx.one<Int>("""
+    select id from {Accounts.rows()}
+    where id = {bearer.account_id} and token_hash = {bearer.token_hash} for share
+    """)
+    is not none
+}
 
 // It's far more than anyone lands, and keeps a runaway client from filling the queue or the disk.
 const declarations = rate.Rate { name: "declarations", n: 1000, per: 1h }
@@ -95,55 +128,64 @@ const declarations = rate.Rate { name: "declarations", n: 1000, per: 1h }
 // A harvester who is declaring a landing.
 pub check Declarant { pub readonly harvester: Harvester }
 
-pub Declarant is verbs.Caller<Text> {
+pub Declarant is verbs.Caller<Bearer> {
   checks = roles_other_than(:harvester)
 
-  fn enter(by: SignedIn<Text>, _request: http.Request) { rate.enforce(declarations, by.id) }
+  fn enter(by: SignedIn<Bearer>, _request: http.Request) {
+    rate.enforce(declarations, by.id.name())
+  }
 
-  fn admit(take by: SignedIn<Text>, _given: (), edit tx: Tx) -> Declarant {
-    claim if succeeds { by.role == Int(Role.harvester) and wait_for_turn returned _ }
+  fn admit(take by: SignedIn<Bearer>, _given: (), edit tx: Tx) -> Declarant {
+    claim if succeeds {
+      by.role == Int(Role.harvester) and wait_for_turn(bearer: by.id) returned _
+    }
 
     refuse_unless(by, :harvester)
-    wait_for_turn(edit tx)
-    Declarant { harvester: Harvester { id: account_id(by) } }
+    wait_for_turn(edit tx, by.id)
+    Declarant { harvester: Harvester { id: by.id.account_id } }
   }
 }
 
 pub check Inspector { pub readonly id: Int }
 
-pub Inspector is verbs.Caller<Text> {
+pub Inspector is verbs.Caller<Bearer> {
   checks = roles_other_than(:inspector)
 
-  fn admit(take by: SignedIn<Text>, _given: (), edit tx: Tx) -> Inspector {
-    claim if succeeds { by.role == Int(Role.inspector) and wait_for_turn returned _ }
+  fn admit(take by: SignedIn<Bearer>, _given: (), edit tx: Tx) -> Inspector {
+    claim if succeeds {
+      by.role == Int(Role.inspector) and wait_for_turn(bearer: by.id) returned _
+    }
 
     refuse_unless(by, :inspector)
-    wait_for_turn(edit tx)
-    Inspector { id: account_id(by) }
+    wait_for_turn(edit tx, by.id)
+    Inspector { id: by.id.account_id }
   }
 }
 
 pub check Manager { pub readonly id: Int }
 
-pub Manager is verbs.Caller<Text> {
+pub Manager is verbs.Caller<Bearer> {
   checks = roles_other_than(:manager)
 
-  fn admit(take by: SignedIn<Text>, _given: (), edit tx: Tx) -> Manager {
-    claim if succeeds { by.role == Int(Role.manager) and wait_for_turn returned _ }
+  fn admit(take by: SignedIn<Bearer>, _given: (), edit tx: Tx) -> Manager {
+    claim if succeeds {
+      by.role == Int(Role.manager) and wait_for_turn(bearer: by.id) returned _
+    }
 
     refuse_unless(by, :manager)
-    wait_for_turn(edit tx)
-    Manager { id: account_id(by) }
+    wait_for_turn(edit tx, by.id)
+    Manager { id: by.id.account_id }
   }
 }
 
-// The admin needs no turn, since each change to an account is one statement.
+// The admin needs no turn, since each change to an account is one statement. So a revocation only
+// waits for the writer who holds that token, and not for those behind them.
 pub check Admin {}
 
-pub Admin is verbs.Caller<Text> {
+pub Admin is verbs.Caller<Bearer> {
   checks = roles_other_than(:admin)
 
-  fn admit(take by: SignedIn<Text>, _given: (), edit _tx: NoDatabase) -> Admin {
+  fn admit(take by: SignedIn<Bearer>, _given: (), edit _tx: NoDatabase) -> Admin {
     refuse_unless(by, :admin)
     Admin {}
   }

@@ -17,7 +17,7 @@ import ./rules { Charge, Load, Refusal }
 import ./shore_time
 import ./weights { WaterFraction, WetWeight, dry_weight }
 
-pub fn add_routes(edit router: http.Router<Text>) {
+pub fn add_routes(edit router: http.Router<access.Bearer>) {
   router.read("GET /corrections", list_corrections)
   router.change("POST /landings/:id/corrections", correct)
 }

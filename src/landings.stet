@@ -16,7 +16,7 @@ import ./rules { Load }
 import ./shore_time
 import ./standings
 
-pub fn add_routes(edit router: http.Router<Text>) {
+pub fn add_routes(edit router: http.Router<access.Bearer>) {
   router.change("POST /landings", declare)
   router.query("GET /landings", list_landings)
   router.query("GET /landings/:id", show_landing)

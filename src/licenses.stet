@@ -10,7 +10,7 @@ import server/verbs { Verbs }
 import ./access { Manager, User }
 import ./fields { Paging }
 
-pub fn add_routes(edit router: http.Router<Text>) {
+pub fn add_routes(edit router: http.Router<access.Bearer>) {
   router.read("GET /licenses", list_licenses)
   router.change("POST /licenses", issue_license)
   router.change("POST /licenses/:id/revoke", revoke_license)

@@ -13,6 +13,7 @@
 // 6. The flag: adjustment.settle, and correction_flags_overdraw.
 // 7. Privacy: a statement gets its rows from access.stet. access.tests and privacy.tests try each
 //    route, and standings.cuts_show_only_as_rests is a proof about others' cuts.
+// 8. Tokens: access.wait_for_turn looks at the token again, and holds it until the commit.
 
 import cores
 import keys
@@ -78,7 +79,7 @@ claim never uses access.Inspector.writable_corrections except [corrections.save]
 
 // ## The server
 
-fn add_routes(edit router: http.Router<Text>) {
+fn add_routes(edit router: http.Router<access.Bearer>) {
   accounts.add_routes(edit router)
   seasons.add_routes(edit router)
   sections.add_routes(edit router)

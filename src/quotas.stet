@@ -12,7 +12,7 @@ import ./balance { Balance }
 import ./fields { Name, Paging }
 import ./weights { Cap, Tonnes }
 
-pub fn add_routes(edit router: http.Router<Text>) {
+pub fn add_routes(edit router: http.Router<access.Bearer>) {
   router.read("GET /quotas", list_quotas)
   router.read("GET /quotas/:id", show_quota)
   router.change("POST /quotas", add_quota)

@@ -12,7 +12,7 @@ import server/verbs { Verbs }
 import ./access { Manager, Seasons, User }
 import ./fields { Name, Paging }
 
-pub fn add_routes(edit router: http.Router<Text>) {
+pub fn add_routes(edit router: http.Router<access.Bearer>) {
   router.read("GET /seasons", list_seasons)
   router.change("POST /seasons", add_season)
   router.change("PATCH /seasons/:id", change_season)

@@ -9,7 +9,7 @@ import server/verbs { Verbs }
 import ./access { Manager, Sections, User }
 import ./fields { FallowSeasons, Name, Paging }
 
-pub fn add_routes(edit router: http.Router<Text>) {
+pub fn add_routes(edit router: http.Router<access.Bearer>) {
   router.read("GET /sections", list_sections)
   router.change("POST /sections", add_section)
   router.change("PATCH /sections/:id", change_section)

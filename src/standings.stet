@@ -13,7 +13,7 @@ import ./rules { Charge, Load, Quota, Refusal, SeasonId, Standing }
 import ./shore_time
 import ./weights { Cap, Tonnes }
 
-pub fn add_routes(edit router: http.Router<Text>) {
+pub fn add_routes(edit router: http.Router<access.Bearer>) {
   router.read("GET /me/sections", list_own_sections)
 }
 
