@@ -202,6 +202,17 @@ test "a rest is counted from the nearest cut, of several" {
   })
 }
 
+test "a section that's resting, and was cut this season too, rests on from that cut" {
+  with_shore(shore => {
+    ann = shore.ann.client
+    for day in ["2026-01-01", "2027-01-01"] { _ = post_landing(ann, shore.skerry, 1, day) }
+
+    shore.set_fallow(shore.skerry, 1)
+    expect ann.get("/me/sections?on=2028-01-01").text_at("items.0.closed_because") == "resting"
+    expect ann.get("/me/sections").int_at("items.0.rests_through_season_id") == 4
+  })
+}
+
 // Ann declares 3 tonnes while Max makes a change. Returns both replies.
 fn race(shore: Shore, change: concurrent fn() -> Reply) -> (Reply, Reply) {
   replies = simulate(only: [], () => {
