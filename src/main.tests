@@ -127,12 +127,30 @@ fn Model.is_licensed(self, harvester: Harvester, section: Section, day: Day) -> 
   })
 }
 
-fn Model.why_closed(self, section: Section, day: Day) -> Text? {
-  season = @season_on(day) else return "out_of_season"
-  cuts = @landings
+// The seasons in which a section has been cut.
+fn Model.cuts(self, section: Section) -> List<Int> {
+  @landings
     .filter(landing => landing.current.section == section and landing.current.wet_grams > 0)
     .filter_map(landing => @season_on(landing.current.day))
-  if cuts.any(cut => 1 <= season - cut <= @fallow[section]) { return "resting" }
+}
+
+fn Model.is_resting(self, section: Section, cuts: [Int], season: Int) -> Bool {
+  cuts.any(cut => 1 <= season - cut <= @fallow[section])
+}
+
+// Counts on until the section would be open again, by the cuts up to that day's season.
+fn Model.rests_through(self, section: Section, day: Day) -> Int? {
+  season = try @season_on(day)
+  cuts = @cuts(section).filter(cut => cut <= season)
+  var reopens = season
+  while @is_resting(section, cuts, reopens) { reopens += 1 }
+  if reopens > season { reopens - 1 } else { none }
+}
+
+fn Model.why_closed(self, section: Section, day: Day) -> Text? {
+  season = @season_on(day) else return "out_of_season"
+  cuts = @cuts(section)
+  if @is_resting(section, cuts, season) { return "resting" }
   if cuts.any(cut => 1 <= cut - season <= @fallow[section]) { return "cut_since" }
 
   quota = @quota_for(section, day) else return "no_quota"
@@ -254,6 +272,8 @@ fn Model.expect_sections(self, harvester: Harvester, day: Day) {
     expect shown.json_at("items.{at}.closed_because")
       == (why_closed.map(code => json.quote(code)) else "null")
     expect shown.json_at("items.{at}.remaining_tonnes") == remaining
+    expect shown.json_at("items.{at}.rests_through_season_id")
+      == (@rests_through(section, day).map(season => "{season + 1}") else "null")
   }
 }
 
@@ -355,6 +375,20 @@ test "it agrees as a landing is moved to each section and day, among quotas that
     }
 
     expect model.landings[0].flags.has(true) and model.landings[0].flags.has(false)
+  })
+}
+
+test "it agrees on each rest when a fallow period is set after the cuts, in any seasons" {
+  set_time_limit(5m)
+  compare(model => {
+    model.set_fallow(0, 0)
+    for day in [1, 4, 7] {
+      if each(false, true) {
+        model.land(0, Haul { section: 0, day, wet_grams: 1, water: :half })
+      }
+    }
+
+    model.set_fallow(0, each(1, 2))
   })
 }
 
