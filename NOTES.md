@@ -33,6 +33,8 @@
 ## Other rules
 - Seasons don't overlap, and are added in order. There may be days between them, when all is closed.
   A rest counts seasons, and not years, whether or not the section has a quota in them.
+- A correction or a new fallow period can leave a cut inside a rest, which then starts again from that
+  cut. The list of sections says when a rest ends by the cuts up to the season that was asked about.
 - A season's dates can change, but not so as to leave a landing outside it, even a voided one. It's
   the date as last corrected that counts. A voided landing that an earlier release left outside blocks
   no change, and can be restored once a season covers its date.

@@ -51,14 +51,27 @@ pub data Standing {
   // The nearest seasons before and after that day's in which anyone has cut it.
   last_cut: SeasonId?,
   next_cut: SeasonId?,
+  is_cut_in_season: Bool,  // Whether anyone has in that day's own.
 }
 
 // Returns the last season of the rest that the section is in, or none if it isn't resting.
 pub fn Standing.rests_through(self) -> Int? {
   claim (result is not none) == is_resting(self)
 
-  through = (try @last_cut) + @fallow_seasons
-  if (try @season_id) <= through { through } else { none }
+  // A harvester who comes back in the next season finds it rested, and one who comes sooner
+  // doesn't.
+  claim if result is some(through)
+      and @last_cut is some(cut)
+      and @season_id is some(season)
+      and cut < season {
+    would_rest_in(self, through) and not would_rest_in(self, through + 1)
+  }
+
+  (season_id, last_cut) = (try @season_id, try @last_cut)
+  if season_id > last_cut + @fallow_seasons { return none }
+
+  // A correction or a new fallow period can leave a cut inside a rest, which then starts again.
+  (if @is_cut_in_season { season_id } else { last_cut }) + @fallow_seasons
 }
 
 // A late declaration mustn't put a rest where a landing has already been accepted. Otherwise a
@@ -126,6 +139,14 @@ spec fn is_resting(standing: Standing) -> Bool {
   standing.season_id is some(season)
     and standing.last_cut is some(cut)
     and seasons_between(cut, season) < standing.fallow_seasons
+}
+
+// By the cuts up to and including this season's.
+spec fn would_rest_in(standing: Standing, later: Int) -> Bool {
+  (standing.last_cut is some(cut) and seasons_between(cut, later) < standing.fallow_seasons)
+    or (standing.is_cut_in_season
+      and standing.season_id is some(season)
+      and seasons_between(season, later) < standing.fallow_seasons)
 }
 
 // A cut in this season would have a full rest on each side.

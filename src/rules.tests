@@ -14,6 +14,7 @@ fn having_used(used_tonnes: Tonnes) -> Standing {
     fallow_seasons: 2,
     last_cut: none,
     next_cut: none,
+    is_cut_in_season: false,
     quota: Quota { id: 7, balance: Balance { cap_tonnes: 10, used_tonnes } },
   }
 }
@@ -42,6 +43,8 @@ fn cut(last: SeasonId? = none, next: SeasonId? = none) -> Standing {
 expect cut(last: 2).closure() is none
 expect cut(last: 3).closure() == :resting and cut(last: 3).rests_through() == 5
 expect cut(last: 4).rests_through() == 6
+expect Standing { ..cut(last: 3), is_cut_in_season: true }.rests_through() == 7
+expect Standing { ..cut(last: 2), is_cut_in_season: true }.closure() is none
 expect cut(last: 4, next: 6).closure() == :resting
 expect cut(next: 7).closure() == :cut_since and cut(next: 7).rests_through() is none
 expect cut(next: 8).closure() is none

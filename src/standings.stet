@@ -23,6 +23,7 @@ pub data LicensedSection is Row {
   fallow_seasons: FallowSeasons,
   last_cut: SeasonId?,
   next_cut: SeasonId?,
+  is_cut_in_season: Bool,
   season_id: SeasonId?,
   quota_id: Int?,
   cap_tonnes: Cap?,
@@ -41,11 +42,13 @@ fn LicensedSection.standing(self) -> Standing {
     fallow_seasons: @fallow_seasons,
     last_cut: @last_cut,
     next_cut: @next_cut,
+    is_cut_in_season: @is_cut_in_season,
   }
 }
 
 // A day is in one season at most. Without the `limit`, Postgres expects many, and may think the
-// query so costly that it compiles it on every call.
+// query so costly that it compiles it on every call. Each cut is found by `max` or `min`, which use
+// the index, where `exists` may read every charge.
 fn licensed_sections(harvester: Harvester, day: Date) -> sql.Rows<LicensedSection> {
   """
     select section.id as section_id, section.name, section.fallow_seasons, season.id as season_id,
@@ -53,7 +56,9 @@ fn licensed_sections(harvester: Harvester, day: Date) -> sql.Rows<LicensedSectio
       (select max(cut.season_id) from {access.cuts()} cut
         where cut.section_id = section.id and cut.season_id < season.id) as last_cut,
       (select min(cut.season_id) from {access.cuts()} cut
-        where cut.section_id = section.id and cut.season_id > season.id) as next_cut
+        where cut.section_id = section.id and cut.season_id > season.id) as next_cut,
+      coalesce(season.id = (select max(cut.season_id) from {access.cuts()} cut
+        where cut.section_id = section.id and cut.season_id <= season.id), false) as is_cut_in_season
     from {access.sections()}
     left join (
       select id from {access.seasons()} where {day} between starts_on and ends_on limit 1
@@ -126,12 +131,13 @@ pub fn cuts_show_only_as_rests(
   section: LicensedSection,
   last_cut: SeasonId?,
   next_cut: SeasonId?,
+  is_cut_in_season: Bool,
   load: Load,
   today: Date,
 ) -> Bool fails nothing {
   claim result
 
-  other = LicensedSection { ..section, last_cut, next_cut }
+  other = LicensedSection { ..section, last_cut, next_cut, is_cut_in_season }
   if other.known_rest() != section.known_rest() { return true }
   other.view() == section.view() and other.answer(load, today) == section.answer(load, today)
 }
@@ -142,7 +148,7 @@ type KnownRest = rested | resting_through(Int) | cut_since
 fn LicensedSection.known_rest(self) -> KnownRest {
   season = @season_id else return :rested
   if @last_cut is some(cut) and season - cut <= @fallow_seasons {
-    return :resting_through(cut + @fallow_seasons)
+    return :resting_through(@fallow_seasons + if @is_cut_in_season { season } else { cut })
   }
 
   if @next_cut is some(cut) and cut - season <= @fallow_seasons { :cut_since } else { :rested }
