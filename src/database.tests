@@ -228,3 +228,15 @@ test "a voided landing that's already outside its season blocks nothing, and can
     expect post_correction(ivo, 1, `"wet_kg":1000`).status() == 201
   })
 }
+
+test "a season can't be moved off its landing by deleting it and adding it again" {
+  with_shore(shore => {
+    _ = post_landing(shore.ann.client, shore.skerry, 1)
+    readd: Sql = """
+      with gone as (delete from season where id = 3 returning *)
+      insert into season select id, name, '2027-06-01', ends_on from gone
+      """
+    expect outcome([readd]) != "saved"
+    expect post_correction(shore.ida, 1, `"wet_kg":0`).status() == 201
+  })
+}
