@@ -240,3 +240,45 @@ test "a season can't be moved off its landing by deleting it and adding it again
     expect post_correction(shore.ida, 1, `"wet_kg":0`).status() == 201
   })
 }
+
+// The ways to give season 2, which is the last, another first day.
+type Rewrite = update | upsert | delete_and_add | renumber_and_add
+
+fn start_season_on(rewrite: Rewrite, day: Int) -> Sql {
+  moved: Sql = "select 2, 'Moved', date '2027-02-01' + {day}::int, date '2027-12-31'"
+  match rewrite {
+    :update => "update season set (id, name, starts_on, ends_on) = ({moved}) where id = 2"
+    :upsert =>
+      "insert into season {moved} on conflict (id) do update set starts_on = excluded.starts_on"
+    :delete_and_add => """
+      with gone as (delete from season where id = 2 returning id) insert into season {moved} from gone
+      """
+    :renumber_and_add => """
+      with later as (
+        update season set id = 3, starts_on = '2028-01-01', ends_on = '2028-12-31' where id = 2
+        returning id)
+      insert into season {moved} from later
+      """
+  }
+}
+
+test "however a season's row is rewritten, its landings stay in it, even voided ones" {
+  set_time_limit(5m)
+  scene.with_server(() => {
+    (max, ida) = (add_person("max", :manager).client, add_person("ida", :inspector).client)
+    (ann, skerry) = (add_person("ann", :harvester), scene.new_section(max, "Skerry"))
+    for year in 2026..=2027 { _ = scene.post_season(max, "{year}-01-01", "{year}-12-31") }
+    _ = scene.post_quota(max, 2, [skerry], 10)
+    _ = scene.post_license(max, ann.id, skerry)
+
+    // A season with no landings may be deleted or moved.
+    expect outcome([start_season_on(:delete_and_add, -1)]) == "saved"
+    expect post_landing(ann.client, skerry, 1, "2027-02-01").status() == 201
+    if each(false, true) { expect post_correction(ida, 1, `"wet_kg":0`).status() == 201 }
+
+    expect outcome([start_season_on(each(Rewrite.all), 1)])
+      == "That would leave a landing outside its season."
+    expect outcome([start_season_on(:update, 0)]) == "saved"
+    expect post_correction(ida, 1, `"wet_kg":1`).status() == 201
+  })
+}
