@@ -268,5 +268,19 @@ pub Migrations is db.Schema {
               from landing l where l.id = new.landing_id)))
         """,
     ).ignorable(),
+    // season_keeps_every_landing only sees updates, so a season that has landings has to stay the
+    // same row.
+    db_rules.on_delete(
+      "season_with_landings_is_kept",
+      "season",
+      "not exists (select 1 from charge where season_id = old.id)",
+      message: "That would leave a landing outside its season.",
+    ).ignorable(),
+    db_rules.on_update(
+      "season_with_landings_keeps_its_id",
+      "season",
+      "new.id = old.id or not exists (select 1 from charge where season_id = old.id)",
+      message: "That would leave a landing outside its season.",
+    ).ignorable(),
   ]
 }
