@@ -137,7 +137,9 @@ pub Declarant is verbs.Caller<Bearer> {
 
   fn admit(take by: SignedIn<Bearer>, _given: (), edit tx: Tx) -> Declarant {
     claim if succeeds {
-      by.role == Int(Role.harvester) and wait_for_turn(bearer: by.id) returned _
+      by.role == Int(Role.harvester)
+        and wait_for_turn(bearer: by.id) returned _
+        and result.harvester.id == by.id.account_id
     }
 
     refuse_unless(by, :harvester)
@@ -153,7 +155,9 @@ pub Inspector is verbs.Caller<Bearer> {
 
   fn admit(take by: SignedIn<Bearer>, _given: (), edit tx: Tx) -> Inspector {
     claim if succeeds {
-      by.role == Int(Role.inspector) and wait_for_turn(bearer: by.id) returned _
+      by.role == Int(Role.inspector)
+        and wait_for_turn(bearer: by.id) returned _
+        and result.id == by.id.account_id
     }
 
     refuse_unless(by, :inspector)
@@ -169,7 +173,9 @@ pub Manager is verbs.Caller<Bearer> {
 
   fn admit(take by: SignedIn<Bearer>, _given: (), edit tx: Tx) -> Manager {
     claim if succeeds {
-      by.role == Int(Role.manager) and wait_for_turn(bearer: by.id) returned _
+      by.role == Int(Role.manager)
+        and wait_for_turn(bearer: by.id) returned _
+        and result.id == by.id.account_id
     }
 
     refuse_unless(by, :manager)

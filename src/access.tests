@@ -47,17 +47,17 @@ fn set_up_harvester(name: Str) -> Customer {
     people: [harvester.client],
     staff: [manager, inspector, scene.admin()],
     staff_only: [
-      "POST PATCH DELETE /seasons/*",
-      "POST PATCH DELETE /sections/*",
-      "POST PATCH DELETE /licenses/*",
-      "POST PATCH DELETE /quotas/*",
+      "POST PUT PATCH DELETE /seasons/*",
+      "POST PUT PATCH DELETE /sections/*",
+      "POST PUT PATCH DELETE /licenses/*",
+      "POST PUT PATCH DELETE /quotas/*",
       "POST /landings/:id/corrections",
     ],
     refused: [
-      (harvester.client, "POST PATCH DELETE /* except /landings"),
-      (inspector, "POST PATCH DELETE /* except /landings/:id/corrections"),
-      (manager, "POST PATCH DELETE /landings/*"),
-      (scene.admin(), "POST PATCH DELETE /* except /accounts/*"),
+      (harvester.client, "POST PUT PATCH DELETE /* except /landings"),
+      (inspector, "POST PUT PATCH DELETE /* except /landings/:id/corrections"),
+      (manager, "POST PUT PATCH DELETE /landings/*"),
+      (scene.admin(), "POST PUT PATCH DELETE /* except /accounts/*"),
     ],
     never_changes: [([harvester.client, manager, scene.admin()], "select * from correction")],
   }

@@ -41,6 +41,7 @@ import ./standings
 // The facts for a declaration or a correction are read only once it's that writer's turn.
 claim before standings.find(_, _, _, _) inside db.change { access.wait_for_turn returned _ }
 claim before corrections.current_entry(_, _, _) inside db.change { access.wait_for_turn returned _ }
+claim before corrections.find_charge(_, _) inside db.change { access.wait_for_turn returned _ }
 
 // A landing is saved just as it was accepted, on the facts for its own harvester, section and date.
 claim before landings.save(_, declarant, entry) inside db.change {

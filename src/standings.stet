@@ -101,6 +101,15 @@ fn LicensedSection.view(self) -> SectionView {
     result.remaining_tonnes is none
   }
 
+  // The same goes for the row as it was read, so `standing` can't drop a cut.
+  claim result.is_open
+    == (@season_id is not none
+      and @known_rest() == :rested
+      and result.remaining_tonnes is some(left)
+      and left > 0)
+  claim result.rests_through_season_id
+    == if @known_rest() is :resting_through(season) { some(season) } else { none }
+
   standing = @standing()
   closure = standing.closure()
   SectionView {
