@@ -3,16 +3,22 @@
 ## Open questions about the spec
 - **How late may a landing be declared?** The spec sets no deadline, so there is none: a landing is
   judged by the date that it declares. A harvester could therefore date a load in an earlier season
-  to get round a rest or a spent quota. Each landing shows when it was declared, for inspectors.
+  to get round a rest, a spent quota or a license that has lapsed. A gram that's dated last season also
+  rests a section for everyone, unless it's been cut in this one. Each landing shows when it was
+  declared, and an inspector can void it. The alternative is a deadline, such as a week after landing.
 - **Does a rest begin at the cut, or when its season ends?** Here, when the season ends. A section
   can be cut again all through the season in which it was first cut.
 - **Does a new fallow period apply to earlier cuts?** Here it does, at once, so a manager can
   lengthen or end a rest that has begun.
 - **Who makes accounts?** The spec doesn't say. A manager who could would be able to make an
-  inspector and correct landings, so it's a fourth role, the admin, who can do nothing else.
+  inspector and correct landings, so it's a fourth role, the admin, who writes nothing else. The admin
+  sees each token that they issue, so could act as anyone, and has to be trusted as much as an inspector.
 - **How much may harvesters learn of each other?** The spec doesn't say, so rule 7 lists it. A shared
   balance is live, so someone who watches it sees each load's dry weight, and knows whose it is if
   only two share the quota. Hiding the counts as well would take random ids, which changes the API.
+- **Should there be a limit on corrections?** There's none, and a landing is always sent with all of its
+  own. About 12,000 with the longest reasons make a page of `GET /landings` fail with 507, and they can't
+  be deleted. The alternative is to send only the latest few, and page the rest by `GET /corrections`.
 
 ## Rules that must always hold
 1. No landing takes more than is left of its quota, even when declarations arrive together.
