@@ -6,16 +6,6 @@
   to get round a rest, a spent quota or a license that has lapsed. A gram that's dated last season also
   rests a section for everyone, unless it's been cut in this one. Each landing shows when it was
   declared, and an inspector can void it. The alternative is a deadline, such as a week after landing.
-- **Does a rest begin at the cut, or when its season ends?** Here, when the season ends. A section
-  can be cut again all through the season in which it was first cut.
-- **Does a new fallow period apply to earlier cuts?** Here it does, at once, so a manager can
-  lengthen or end a rest that has begun.
-- **Who makes accounts?** The spec doesn't say. A manager who could would be able to make an
-  inspector and correct landings, so it's a fourth role, the admin, who writes nothing else. The admin
-  sees each token that they issue, so could act as anyone, and has to be trusted as much as an inspector.
-- **How much may harvesters learn of each other?** The spec doesn't say, so rule 7 lists it. A shared
-  balance is live, so someone who watches it sees each load's dry weight, and knows whose it is if
-  only two share the quota. Hiding the counts as well would take random ids, which changes the API.
 - **Should there be a limit on corrections?** There's none, and a landing is always sent with all of its
   own. About 12,000 with the longest reasons make a page of `GET /landings` fail with 507, and they can't
   be deleted. The alternative is to send only the latest few, and page the rest by `GET /corrections`.
@@ -39,6 +29,8 @@
 ## Other rules
 - Seasons don't overlap, and are added in order. There may be days between them, when all is closed.
   A rest counts seasons, and not years, whether or not the section has a quota in them.
+- A rest begins when the cut's season ends, so a section can be cut again all through that season.
+- A new fallow period applies at once, also to earlier cuts, so it can lengthen or end a rest.
 - A correction or a new fallow period can leave a cut inside a rest, which then starts again from that
   cut. The list of sections says when a rest ends by the cuts up to the season that was asked about.
 - A season's dates can change, but not so as to leave a landing outside it, even a voided one. It's
@@ -63,4 +55,8 @@
 - A figure with too many decimal places is refused, and not rounded. A water fraction is under 1.
 - The limits are 100,000 tonnes wet for a load, 100 million for a cap, 1,000 fallow seasons, 64 KiB for
   a request, and 1,000 declarations an hour for each harvester on each copy of the server.
+- Accounts are made by a fourth role, the admin, who writes nothing else. The admin sees each token
+  that they issue, so could act as anyone, and is trusted as much as an inspector.
+- A harvester may learn what rule 7 lists, and no more. A shared balance is live, so someone who watches
+  it sees each load's dry weight, and knows whose it is if only two share the quota.
 - An account has one role, which never changes. A token lasts until it's replaced or revoked.
