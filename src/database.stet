@@ -282,5 +282,13 @@ pub Migrations is db.Schema {
       "new.id = old.id or not exists (select 1 from charge where season_id = old.id)",
       message: "That would leave a landing outside its season.",
     ).ignorable(),
+    // An older build would accept late declarations, so this one isn't ignorable.
+    db.step(
+      "add_season_declare_within_days",
+      """
+        alter table season add column declare_within_days integer not null default 7
+          check (declare_within_days between 0 and 10000)
+        """,
+    ),
   ]
 }

@@ -7,5 +7,8 @@ pub type Name = Text
 // How many seasons a section rests after one in which it was cut.
 pub type FallowSeasons = Int where 0 <= it <= 1000
 
+// How many days after it's landed a load may still be declared.
+pub type DaysToDeclare = Int where 0 <= it <= 10_000
+
 // A list's `after` and `limit`, from the query string.
 pub type Paging = owned.Wanted<200>

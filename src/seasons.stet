@@ -10,7 +10,7 @@ import server/row
 import server/row_ids { Id }
 import server/verbs { Verbs }
 import ./access { Manager, Seasons, User }
-import ./fields { Name, Paging }
+import ./fields { DaysToDeclare, Name, Paging }
 
 pub fn add_routes(edit router: http.Router<access.Bearer>) {
   router.read("GET /seasons", list_seasons)
@@ -18,14 +18,35 @@ pub fn add_routes(edit router: http.Router<access.Bearer>) {
   router.change("PATCH /seasons/:id", change_season)
 }
 
-data Season is Json, Row { id: Id<Seasons>, name: Name, starts_on: Date, ends_on: Date }
+data Season is Json, Row {
+  id: Id<Seasons>,
+  name: Name,
+  starts_on: Date,
+  ends_on: Date,
+  declare_within_days: DaysToDeclare,
+}
 
 // Both dates are in the season.
-data Terms is Json { name: Name, starts_on: Date, ends_on: Date }
+data Terms is Json {
+  name: Name,
+  starts_on: Date,
+  ends_on: Date,
+  declare_within_days: DaysToDeclare = 7,
+}
 
 fn Terms.check(self) {
   if @ends_on < @starts_on {
     fail error.bad_request("A season can't end before it starts.", code: "dates_reversed")
+  }
+}
+
+fn Terms.as_season(self, id: Id<Seasons>) -> Season {
+  Season {
+    id,
+    name: @name,
+    starts_on: @starts_on,
+    ends_on: @ends_on,
+    declare_within_days: @declare_within_days,
   }
 }
 
@@ -37,7 +58,7 @@ fn list_seasons(_: User, paging: Paging) -> Page<Season> {
 fn add_season(manager: Manager, edit tx: Tx, new: Terms) -> Created<Season> {
   new.check()
   id = row.required(tx.one<Int>("select coalesce(max(id), 0) + 1 from {access.seasons()}"))
-  season = Season { id: Id(id), name: new.name, starts_on: new.starts_on, ends_on: new.ends_on }
+  season = new.as_season(Id(id))
   tx.insert(manager.seasons(), season)
   Created(season)
 }
@@ -48,17 +69,11 @@ fn change_season(manager: Manager, edit tx: Tx, id: Int, patch: Patch<Terms>) ->
     name: before.name,
     starts_on: before.starts_on,
     ends_on: before.ends_on,
+    declare_within_days: before.declare_within_days,
   })
 
   terms.check()
-
-  after = Season {
-    id: before.id,
-    name: terms.name,
-    starts_on: terms.starts_on,
-    ends_on: terms.ends_on,
-  }
-
+  after = terms.as_season(before.id)
   tx.save(manager.seasons(), before, after)
   after
 }

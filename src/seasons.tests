@@ -1,6 +1,6 @@
 import keys
 import tasks
-import server/scenarios
+import server/scenarios { Reply, TestClient }
 import ./scene { add_person, post_season, with_server }
 
 with scenarios
@@ -36,4 +36,53 @@ test "a date that the database can't hold is the caller's mistake" {
     expect post_season(max, "0000-01-01", "2027-12-31").status() == 400
     expect post_season(max, "2027-02-30", "2027-12-31").status() == 400
   })
+}
+
+test "a season has 7 days to declare in, until a manager gives another number" {
+  with_server(() => {
+    (max, ann) = (add_person("max", :manager).client, add_person("ann", :harvester).client)
+    expect post_season(max, "2026-01-01", "2026-08-31").int_at("declare_within_days") == 7
+    expect post_second_season(max, "30").int_at("declare_within_days") == 30
+
+    for days in [10_000, 0] {
+      expect patch_days(max, "{days}").int_at("declare_within_days") == days
+      expect max.patch("/seasons/2", `{"name":"Renamed"}`).int_at("declare_within_days") == days
+    }
+
+    expect patch_days(ann, "5").status() == 403
+    expect days_shown(ann) == [7, 0]
+  })
+}
+
+test "the days to declare in have to be a whole number from 0 to 10,000" {
+  with_server(() => {
+    max = add_person("max", :manager).client
+    wrong = ["-1", "1.5", "10001", "1e30", "null", `"7"`, "true"]
+    _ = post_season(max, "2026-01-01", "2026-08-31")
+    for days in wrong { expect post_second_season(max, days).status() == 400 }
+    expect post_second_season(max, "0").status() == 201
+    for days in wrong { expect patch_days(max, days).status() == 400 }
+    expect days_shown(max) == [7, 0]
+  })
+}
+
+test "a season that an earlier release added has 7 days to declare in" {
+  scene.with_first_database(
+    ["insert into season values (1, 'Winter', '2027-01-01', '2027-03-31')"],
+    () => { expect days_shown(scene.admin()) == [7] },
+  )
+}
+
+fn post_second_season(client: TestClient, days: Str) -> Reply {
+  terms = `"name":"Second","starts_on":"2026-09-01","ends_on":"2027-08-31"`
+  client.post("/seasons", "\{{terms},\"declare_within_days\":{days}}")
+}
+
+fn patch_days(client: TestClient, days: Str) -> Reply {
+  client.patch("/seasons/2", "\{\"declare_within_days\":{days}}")
+}
+
+fn days_shown(client: TestClient) -> List<Int> {
+  shown = client.get("/seasons")
+  List.filled_by(shown.int_at("items.size"), at => shown.int_at("items.{at}.declare_within_days"))
 }
