@@ -43,6 +43,13 @@ claim before standings.find(_, _, _, _) inside db.change { access.wait_for_turn 
 claim before corrections.current_entry(_, _, _) inside db.change { access.wait_for_turn returned _ }
 claim before corrections.find_charge(_, _) inside db.change { access.wait_for_turn returned _ }
 
+// A deadline goes by the date on the shore, as it is once the wait is over.
+claim before shore_time.today() inside db.change { access.wait_for_turn returned _ }
+
+claim before rules.accept(_, _, today) inside db.change {
+  any shore_time.today() returned day { day == today }
+}
+
 // A landing is saved just as it was accepted, on the facts for its own harvester, section and date.
 claim before landings.save(_, declarant, entry) inside db.change {
   any standings.find(_, harvester, section_id, day) returned found {

@@ -81,6 +81,7 @@ type Step =
   | license(harvester: Harvester, section: Section, from: Day, until: Day)
   | revoke(license: u8)
   | move_season(season: u8, from: Day, until: Day)
+  | set_deadline(season: u8, within_days: Few)
 
 // ## The model
 
@@ -93,6 +94,7 @@ data People { max: TestClient, ida: TestClient, harvesters: List<Person> }
 data Model {
   people: People,
   seasons: List<Days> = [days(1, 3), days(4, 5), days(7, 9), days(10, 10)],
+  within_days: List<Int> = [7, 7, 7, 7],
   fallow: List<Int> = [1, 0, 0],
   quotas: List<Quota> = [
     Quota { season: 0, sections: [0, 1] },
@@ -162,6 +164,8 @@ fn Model.why_refused(self, harvester: Harvester, haul: Haul) -> Text? {
   if haul.wet_grams == 0 { return "empty_load" }
   if haul.day > today { return "future_date" }
   if not @is_licensed(harvester, haul.section, haul.day) { return "not_licensed" }
+  season = @season_on(haul.day) else return "out_of_season"
+  if today - haul.day > @within_days[season] { return "too_late" }
   if @why_closed(haul.section, haul.day) is some(code) { return code }
   if @quota_for(haul.section, haul.day) is some(quota) and haul.dry_grams() > @left(quota) {
     return "over_quota"
@@ -243,6 +247,11 @@ fn Model.move_season(edit self, at: Int, moved: Days) {
   if is_allowed { @seasons[at] = moved }
 }
 
+fn Model.set_deadline(edit self, at: Int, within_days: Int) {
+  scene.set_deadline(@people.max, at + 1, within_days)
+  @within_days[at] = within_days
+}
+
 fn Model.take_step(edit self, step: Step) {
   match step {
     :land(harvester, haul) => @land(harvester, haul)
@@ -255,6 +264,7 @@ fn Model.take_step(edit self, step: Step) {
     :revoke(license) => @revoke(Int(license) % @licenses.size)
     :move_season(season, from, until) =>
       @move_season(Int(season) % @seasons.size, days(from, until))
+    :set_deadline(season, within_days) => @set_deadline(Int(season) % @seasons.size, within_days)
   }
 }
 
@@ -360,6 +370,20 @@ test "it agrees on each day of each season and license, and on the days either s
   })
 }
 
+test "it agrees on each day, as one season's deadline is set to each number in turn" {
+  set_time_limit(5m)
+  compare(model => {
+    for quota in 0..model.quotas.size { model.set_cap(quota, 99) }
+    season = each(0, 1, 2)
+    for within_days in 0..=8 {
+      model.set_deadline(season, within_days)
+      for day in 0..=10 {
+        model.land(day % 2, Haul { section: within_days % 3, day, wet_grams: 1, water: :half })
+      }
+    }
+  })
+}
+
 test "it agrees as a landing is moved to each section and day, among quotas that are nearly full" {
   compare(model => {
     for section in 0..3 {
@@ -402,7 +426,7 @@ fn random_step(edit rng: random.Rng) -> Step {
     water: Water.all[rng.below(Water.all.size)],
   }
 
-  match rng.below(20) {
+  match rng.below(22) {
     0..=6 => :land(harvester, haul)
     7..=11 => :correct(row, Figures.all[rng.below(Figures.all.size)], haul)
     12 => :correct(row, :wet, Haul { ..haul, wet_grams: 0 })
@@ -410,6 +434,7 @@ fn random_step(edit rng: random.Rng) -> Step {
     14 => :set_fallow(section, rng.below(3))
     15 => :license(harvester, section, day, other_day)
     16 => :revoke(row)
+    17..=18 => :set_deadline(row, rng.below(10))
     else => :move_season(row, day, min(day + rng.below(4), 10))
   }
 }

@@ -5,7 +5,7 @@ import json { Json }
 import sql { Row }
 import time { Date }
 import ./balance { Balance }
-import ./fields { FallowSeasons }
+import ./fields { DaysToDeclare, FallowSeasons }
 import ./weights { DryWeight, WaterFraction, WetWeight, dry_weight }
 
 // If several apply, the first is given.
@@ -14,6 +14,7 @@ pub table Refusal | status: u16 | reason: error.Sentence {
   future_date     | 400         | "A landing can't be dated after today."
   not_licensed    | 403         | "You have no license for that section on that date."
   out_of_season   | 409         | "That date isn't in a season."
+  too_late        | 409         | "The deadline for declaring a load of that date has passed."
   resting         | 409         | "That section is resting in that season."
   cut_since       | 409         | "That section has been cut since, in a season that this would make a rest."
   no_quota        | 409         | "That section has no quota in that season."
@@ -46,13 +47,14 @@ pub data Quota is Row { id: Int, balance: Balance }
 // What's known of a licensed section on one day.
 pub data Standing {
   season_id: SeasonId?,
+  declare_within_days: DaysToDeclare?,  // That season's.
   quota: Quota?,
   fallow_seasons: FallowSeasons,
   // The nearest seasons before and after that day's in which anyone has cut it.
   last_cut: SeasonId?,
   next_cut: SeasonId?,
   is_cut_in_season: Bool,  // Whether anyone has in that day's own.
-}
+} where (@season_id is none) == (@declare_within_days is none)
 
 // Returns the last season of the rest that the section is in, or none if it isn't resting.
 pub fn Standing.rests_through(self) -> Int? {
@@ -106,8 +108,26 @@ pub fn accept(load: Load, licensed: Standing?, today: Date) -> Charge {
     == (load.wet_kg > 0
       and load.landed_on <= today
       and licensed is some(standing)
+      and not is_past_deadline(standing, load, today)
       and is_rested(standing)
       and has_room(standing, dry_weight(load.wet_kg, load.water_fraction).units))
+
+  // It's called late just when it is, whatever the state of its section and its quota.
+  claim (fails :too_late)
+    == (load.wet_kg > 0
+      and load.landed_on <= today
+      and licensed is some(standing)
+      and standing.season_id is not none
+      and is_past_deadline(standing, load, today))
+
+  // No date reaches further back than its season allows, and a load of today's is never late.
+  claim if succeeds {
+    licensed is some(standing)
+      and standing.declare_within_days is some(days)
+      and load.landed_on.day_number() >= today.day_number() - days
+  }
+
+  claim if load.landed_on == today { never (fails :too_late) }
 
   // The whole dry weight goes to the section's own quota, and never overdraws it.
   claim if succeeds {
@@ -132,6 +152,12 @@ pub fn accept(load: Load, licensed: Standing?, today: Date) -> Charge {
   dry_tonnes = load.dry_tonnes()
   if dry_tonnes > quota.balance.remaining() { fail Refusal.over_quota }
   Charge { quota_id: quota.id, season_id, dry_tonnes }
+}
+
+// The last day for declaring it was before today.
+spec fn is_past_deadline(standing: Standing, load: Load, today: Date) -> Bool {
+  standing.declare_within_days is some(days)
+    and load.landed_on.day_number() + days < today.day_number()
 }
 
 // Since it was last cut, it hasn't yet had its fallow seasons.

@@ -11,6 +11,7 @@ fn load_of(wet_kg: WetWeight) -> Load {
 fn having_used(used_tonnes: Tonnes) -> Standing {
   Standing {
     season_id: 5,
+    declare_within_days: 7,
     fallow_seasons: 2,
     last_cut: none,
     next_cut: none,
@@ -32,7 +33,8 @@ test "each refusal says why" {
   expect accept(load_of(0), standing, today) fails :empty_load
   expect accept(load, standing, yesterday) fails :future_date
   expect accept(load, none, today) fails :not_licensed
-  expect accept(load, Standing { ..standing, season_id: none }, today) fails :out_of_season
+  between_seasons = Standing { ..standing, season_id: none, declare_within_days: none }
+  expect accept(load, between_seasons, today) fails :out_of_season
   expect accept(load, Standing { ..standing, quota: none }, today) fails :no_quota
 }
 

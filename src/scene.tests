@@ -48,6 +48,11 @@ pub fn post_season(manager: TestClient, starts_on: Str, ends_on: Str) -> Reply {
   manager.post("/seasons", body.put("ends_on", ends_on).finish())
 }
 
+pub fn set_deadline(manager: TestClient, season_id: Int, within_days: Int) {
+  body = json.object().put("declare_within_days", within_days).finish()
+  expect manager.patch("/seasons/{season_id}", body).status() == 200
+}
+
 pub fn new_section(manager: TestClient, name: Str, fallow_seasons: Int = 0) -> Int {
   body = json.object().put("name", name).put("fallow_seasons", fallow_seasons).finish()
   manager.post("/sections", body).int_at("id")

@@ -8,7 +8,7 @@ import server/http
 import server/verbs { Verbs }
 import ./access { Harvester }
 import ./balance { Balance }
-import ./fields { FallowSeasons, Paging }
+import ./fields { DaysToDeclare, FallowSeasons, Paging }
 import ./rules { Charge, Load, Quota, Refusal, SeasonId, Standing }
 import ./shore_time
 import ./weights { Cap, Tonnes }
@@ -25,6 +25,7 @@ pub data LicensedSection is Row {
   next_cut: SeasonId?,
   is_cut_in_season: Bool,
   season_id: SeasonId?,
+  declare_within_days: DaysToDeclare?,
   quota_id: Int?,
   cap_tonnes: Cap?,
   used_tonnes: Tonnes?,
@@ -38,6 +39,7 @@ fn LicensedSection.quota(self) -> Quota? {
 fn LicensedSection.standing(self) -> Standing {
   Standing {
     season_id: @season_id,
+    declare_within_days: @declare_within_days,
     quota: @quota(),
     fallow_seasons: @fallow_seasons,
     last_cut: @last_cut,
@@ -52,7 +54,7 @@ fn LicensedSection.standing(self) -> Standing {
 fn licensed_sections(harvester: Harvester, day: Date) -> sql.Rows<LicensedSection> {
   """
     select section.id as section_id, section.name, section.fallow_seasons, season.id as season_id,
-      quota.id as quota_id, quota.cap_tonnes, quota.used_tonnes,
+      season.declare_within_days, quota.id as quota_id, quota.cap_tonnes, quota.used_tonnes,
       (select max(cut.season_id) from {access.cuts()} cut
         where cut.section_id = section.id and cut.season_id < season.id) as last_cut,
       (select min(cut.season_id) from {access.cuts()} cut
@@ -61,7 +63,8 @@ fn licensed_sections(harvester: Harvester, day: Date) -> sql.Rows<LicensedSectio
         where cut.section_id = section.id and cut.season_id <= season.id), false) as is_cut_in_season
     from {access.sections()}
     left join (
-      select id from {access.seasons()} where {day} between starts_on and ends_on limit 1
+      select id, declare_within_days from {access.seasons()}
+      where {day} between starts_on and ends_on limit 1
     ) season on true
     left join {access.quota_sections()}
       on quota_section.section_id = section.id and quota_section.season_id = season.id
