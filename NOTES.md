@@ -1,11 +1,6 @@
 # Notes
 
 ## Open questions about the spec
-- **How late may a landing be declared?** The spec sets no deadline, so there is none: a landing is
-  judged by the date that it declares. A harvester could therefore date a load in an earlier season
-  to get round a rest, a spent quota or a license that has lapsed. A gram that's dated last season also
-  rests a section for everyone, unless it's been cut in this one. Each landing shows when it was
-  declared, and an inspector can void it. The alternative is a deadline, such as a week after landing.
 - **Should there be a limit on corrections?** There's none, and a landing is always sent with all of its
   own. About 12,000 with the longest reasons make a page of `GET /landings` fail with 507, and they can't
   be deleted. The alternative is to send only the latest few, and page the rest by `GET /corrections`.
@@ -25,6 +20,7 @@
    - how many licenses, landings or corrections came before each of their own, since ids count up.
 8. Once a token's revocation or replacement has been answered, nothing more is saved with that token,
    even by a request that had already begun.
+9. No harvester's declaration is accepted after its deadline, and none is refused as late before it.
 
 ## Other rules
 - Seasons don't overlap, and are added in order. There may be days between them, when all is closed.
@@ -42,11 +38,14 @@
 - Both dates of a season or a license are included. A revoked license allows no further declaration,
   even of a load that was landed before it was revoked.
 - A landing that doesn't fit is refused whole, and leaves no record.
-- A late declaration is refused (`cut_since`) if its rest would cover a season in which the section
-  has since been cut.
-- A correction records what happened, so no license, rest or cap refuses it, and landings that were
-  accepted in the meantime stand. It does need a quota to charge: if the true section had none in
-  that season, a manager first sets one, with a cap of 0 if need be.
+- A new `declare_within_days` applies at once, to every harvester, and landings that were accepted stand.
+  A declaration is judged by the number and the date as they are when its turn to write comes.
+- The list of sections takes no account of deadlines, so a past day can be open and yet too late.
+- A declaration for an earlier season is refused (`cut_since`) if its rest would cover a season in which
+  the section has since been cut.
+- A correction records what happened, so no license, deadline, rest or cap refuses it, and landings
+  that were accepted in the meantime stand. It does need a quota to charge: if the true section had none
+  in that season, a manager first sets one, with a cap of 0 if need be.
 - A correction has `overdraws: true` if it took more from a quota and left it over its cap. That stays
   on the correction. The quota's `is_overdrawn` lasts, and its sections are closed, until it's back
   within its cap. Nothing carries over to the next season.

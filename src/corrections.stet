@@ -63,7 +63,7 @@ fn Findings.applied_to(self, load: Load) -> Load {
   }
 }
 
-// A correction records what happened, so no license, rest or cap stands in its way.
+// A correction records what happened, so no license, deadline, rest or cap stands in its way.
 fn correct(inspector: Inspector, edit tx: Tx, id: Int, findings: Findings) -> Created<Correction> {
   // A correction that's answered as made has been saved once, and has moved the balance once.
   claim if succeeds {

@@ -273,6 +273,7 @@ test "however a season's row is rewritten, its landings stay in it, even voided 
 
     // A season with no landings may be deleted or moved.
     expect outcome([start_season_on(:delete_and_add, -1)]) == "saved"
+    scene.set_deadline(max, 2, within_days: 28)
     expect post_landing(ann.client, skerry, 1, "2027-02-01").status() == 201
     if each(false, true) { expect post_correction(ida, 1, `"wet_kg":0`).status() == 201 }
 

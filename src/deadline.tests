@@ -1,8 +1,9 @@
 // A load has to be declared within its season's `declare_within_days`. Today is 2027-03-01.
 import json
 import keys
+import tasks
 import server/scenarios { Reply, TestClient }
-import ./scene { Person, add_person }
+import ./scene { add_person, post_correction, set_deadline }
 import ./weights { Kilograms }
 
 with scenarios
@@ -40,5 +41,87 @@ test "a gram that's dated last season is too late, and starts no rest" {
     expect is_too_late(declare(north.ann, "2026-08-31", wet_kg: 0.001))
     expect north.ann.get("/me/sections").json_at("items.0.is_open") == "true"
     expect north.max.get("/quotas/1").json_at("used_tonnes") == "0.000000"
+  })
+}
+
+test "a load may be declared for 7 days, and corrected to any date" {
+  with_north(north => {
+    expect declare(north.ann, "2027-02-22").status() == 201
+    expect is_too_late(declare(north.ann, "2027-02-21"))
+    expect north.max.get("/quotas/2").json_at("used_tonnes") == "0.200000"
+    expect post_correction(north.ida, 1, `"landed_on":"2026-10-01"`).status() == 201
+    expect post_correction(north.ida, 1, `"wet_kg":900`).status() == 201
+  })
+}
+
+test "having no license, or no season, comes before being late" {
+  with_north(north => {
+    unlicensed = declare(add_person("bo", :harvester).client, "2026-08-31")
+    expect unlicensed.status() == 403 and unlicensed.text_at("code") == "not_licensed"
+    expect declare(north.ann, "2025-06-01").text_at("code") == "out_of_season"
+  })
+}
+
+test "a manager can let in a late load, which stands when the number is set back" {
+  with_north(north => {
+    set_deadline(north.max, 1, within_days: 182)
+    expect is_too_late(declare(north.ann, "2026-08-30"))
+    landed = declare(north.ann, "2026-08-31")
+    expect landed.status() == 201
+
+    set_deadline(north.max, 1, within_days: 7)
+    expect north.ann.get("/landings/1").body == landed.body
+    expect declare(north.ann, "2027-03-01").text_at("code") == "resting"
+    expect is_too_late(declare(north.ann, "2027-02-21"))
+  })
+}
+
+test "with 0 days, only today's loads are in time, but past days are still listed as open" {
+  with_north(north => {
+    set_deadline(north.max, 2, within_days: 0)
+    expect north.max.patch("/seasons/2", `{"name":"Renamed"}`).status() == 200
+    expect declare(north.ann, "2027-03-01").status() == 201
+    expect is_too_late(declare(north.ann, "2027-02-28"))
+    expect north.ann.get("/me/sections?on=2027-02-28").json_at("items.0.is_open") == "true"
+  })
+}
+
+// The clock says 09:00 UTC on 1 March, so in Hawaii February has an hour to go.
+test "a deadline passes at midnight on the shore, but a retry still gets its first answer" {
+  scene.with_settings(["TIME_ZONE=Pacific/Honolulu"], () => {
+    north = set_up_north()
+    retrying = north.ann.with_header("idempotency-key", "load 1")
+    scenarios.move_clock(59m)
+    first = declare(retrying, "2027-02-21")
+    expect first.status() == 201
+
+    scenarios.move_clock(1m)
+    expect is_too_late(declare(north.ann, "2027-02-21"))
+    again = declare(retrying, "2027-02-21")
+    expect again.status() == 201 and again.body == first.body
+    expect north.max.get("/quotas/2").json_at("used_tonnes") == "0.200000"
+  })
+}
+
+test "a refusal isn't remembered, so a retry gets in once a manager allows it" {
+  with_north(north => {
+    retrying = north.ann.with_header("idempotency-key", "load 1")
+    expect is_too_late(declare(retrying, "2027-02-21"))
+    set_deadline(north.max, 2, within_days: 8)
+    expect declare(retrying, "2027-02-21").status() == 201
+  })
+}
+
+test "a declaration that's still arriving when its deadline is shortened goes by the new one" {
+  with_north(north => {
+    (reply, _) = tasks.all(
+      () => declare(north.ann.with_slow_body(1s), "2027-02-28"),
+      () => {
+        scenarios.wait(500ms)
+        set_deadline(north.max, 2, within_days: 0)
+      },
+    )
+
+    expect is_too_late(reply)
   })
 }

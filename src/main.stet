@@ -14,6 +14,7 @@
 // 7. Privacy: a statement gets its rows from access.stet. access.tests and privacy.tests try each
 //    route, and standings.cuts_show_only_as_rests is a proof about others' cuts.
 // 8. Tokens: access.wait_for_turn looks at the token again, and holds it until the commit.
+// 9. Deadlines: rules.accept. The database doesn't know the shore's date, so it has no rule for it.
 
 import cores
 import keys
@@ -43,9 +44,7 @@ claim before standings.find(_, _, _, _) inside db.change { access.wait_for_turn 
 claim before corrections.current_entry(_, _, _) inside db.change { access.wait_for_turn returned _ }
 claim before corrections.find_charge(_, _) inside db.change { access.wait_for_turn returned _ }
 
-// A deadline goes by the date on the shore, as it is once the wait is over.
-claim before shore_time.today() inside db.change { access.wait_for_turn returned _ }
-
+// A deadline goes by the date on the shore, as it was read in that same transaction.
 claim before rules.accept(_, _, today) inside db.change {
   any shore_time.today() returned day { day == today }
 }

@@ -76,7 +76,7 @@ pub fn Standing.rests_through(self) -> Int? {
   (if @is_cut_in_season { season_id } else { last_cut }) + @fallow_seasons
 }
 
-// A late declaration mustn't put a rest where a landing has already been accepted. Otherwise a
+// A backdated load mustn't put a rest where a landing has already been accepted. Otherwise a
 // harvester could cut in two seasons running, by declaring the second first.
 fn Standing.is_cut_since(self, season_id: SeasonId) -> Bool {
   @next_cut is some(cut) and cut <= season_id + @fallow_seasons
@@ -147,8 +147,13 @@ pub fn accept(load: Load, licensed: Standing?, today: Date) -> Charge {
 
   if load.wet_kg == 0 { fail Refusal.empty_load }
   if load.landed_on > today { fail Refusal.future_date }
-  (season_id, quota) = (licensed else fail Refusal.not_licensed).opening()
+  standing = licensed else fail Refusal.not_licensed
 
+  // Being late doesn't close a section, so this is no part of `opening`.
+  within_days = standing.declare_within_days else fail Refusal.out_of_season
+  if today.day_number() - load.landed_on.day_number() > within_days { fail Refusal.too_late }
+
+  (season_id, quota) = standing.opening()
   dry_tonnes = load.dry_tonnes()
   if dry_tonnes > quota.balance.remaining() { fail Refusal.over_quota }
   Charge { quota_id: quota.id, season_id, dry_tonnes }

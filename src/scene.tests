@@ -43,8 +43,14 @@ pub fn add_person(name: Str, role: Role) -> Person {
   Person { id, client: with_token(name, admin().post("/accounts/{id}/token", "").text_at("token")) }
 }
 
-pub fn post_season(manager: TestClient, starts_on: Str, ends_on: Str) -> Reply {
-  body = json.object().put("name", "from {starts_on}").put("starts_on", starts_on)
+pub fn post_season(
+  manager: TestClient,
+  starts_on: Str,
+  ends_on: Str,
+  within_days: Int? = none,
+) -> Reply {
+  var body = json.object().put("name", "from {starts_on}").put("starts_on", starts_on)
+  if within_days is some(days) { body = body.put("declare_within_days", days) }
   manager.post("/seasons", body.put("ends_on", ends_on).finish())
 }
 
@@ -99,7 +105,7 @@ pub fn post_correction(inspector: TestClient, landing_id: Int, findings: Str) ->
 
 // Seasons 1 to 5 are the years 2025 to 2029. In each, the sections Skerry and Voe share a quota of
 // 10 tonnes, whose id is the season's. Ann and Bo are licensed for both, Max is the manager, and
-// Ida the inspector.
+// Ida the inspector. Deadlines are as long as they can be, so that a test can cut in past seasons.
 pub data Shore {
   max: TestClient,
   ida: TestClient,
@@ -117,7 +123,7 @@ pub fn set_up_shore() -> Shore {
   (ann, bo) = (add_person("ann", :harvester), add_person("bo", :harvester))
   (skerry, voe) = (new_section(max, "Skerry"), new_section(max, "Voe"))
   for year in 2025..=2029 {
-    season = post_season(max, "{year}-01-01", "{year}-12-31").int_at("id")
+    season = post_season(max, "{year}-01-01", "{year}-12-31", within_days: 10_000).int_at("id")
     expect post_quota(max, season, [skerry, voe], 10).int_at("id") == season
   }
 
