@@ -32,10 +32,11 @@ pub data Correction is Json, Row {
   overdraws: Bool,
 }
 
-data Filter is http.Query { overdraws: Bool? }
+data Filter is http.Query { landing_id: Int?, overdraws: Bool? }
 
 fn list_corrections(user: User, filter: Filter, paging: Paging) -> Page<Correction> {
   var rows = access.visible_corrections(user)
+  if filter.landing_id is some(id) { rows = rows.where("landing_id = {id}") }
   if filter.overdraws is some(wanted) { rows = rows.where("overdraws = {wanted}") }
   db.page<Correction>(rows, "id", paging.page())
 }

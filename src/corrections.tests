@@ -103,3 +103,40 @@ test "two corrections and a landing that arrive together all count" {
     expect statuses == [201, 201, 201] and shore.used() == 5
   })
 }
+
+test "a landing's corrections come in pages, and only to those who may see it" {
+  with_shore(shore => {
+    (ann, bo) = (shore.ann.client, shore.bo.client)
+    (id, other) = (post_landing(ann, shore.skerry, 1).int_at("id"), post_landing(ann, shore.voe, 1))
+    _ = post_correction(shore.ida, other.int_at("id"), `"wet_kg":1`)
+    made = List.filled_by(12, at => post_correction(shore.ida, id, "\"wet_kg\":{at + 1}").body)
+
+    for reader in [ann, shore.ida, shore.max] {
+      pages = scene.read_pages(reader, "/corrections?landing_id={id}&", limit: 5)
+      expect pages.map(page => page.json_at("items"))
+        == [made[..5], made[5..10], made[10..]].map(items => "[{items.join(",")}]")
+    }
+
+    missing = ann.get("/corrections?landing_id=999")
+    expect missing.int_at("items.size") == 0
+    next = ann.get("/corrections?landing_id={id}&limit=5").text_at("next")
+    for stranger in [bo, admin()] {
+      expect stranger.get("/corrections?landing_id={id}&limit=5").body == missing.body
+      expect stranger.get("/corrections?landing_id={id}&after={next}").body == missing.body
+    }
+  })
+}
+
+test "corrections can be picked by their landing and their flag together" {
+  with_shore(shore => {
+    for _ in 0..2 {
+      id = post_landing(shore.ann.client, shore.skerry, 1).int_at("id")
+      for wet_kg in [30_000, 1000] { _ = post_correction(shore.ida, id, "\"wet_kg\":{wet_kg}") }
+    }
+
+    for (overdraws, correction_id) in [(true, 3), (false, 4)] {
+      found = shore.ann.client.get("/corrections?landing_id=2&overdraws={overdraws}")
+      expect found.int_at("items.size") == 1 and found.int_at("items.0.id") == correction_id
+    }
+  })
+}

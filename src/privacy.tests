@@ -1,7 +1,6 @@
 // What a harvester may learn of others' records is listed under rule 7 in NOTES.md. Each test plays
 // two worlds that agree on that and differ in something else. Bo then tries every route in both,
 // and has to be sent the same bytes.
-import json
 import keys
 import server/scenarios { Reply }
 import server/two_worlds
@@ -32,18 +31,12 @@ fn pry(shore: Shore) {
     "/corrections?overdraws=true&",
     "/me/sections?",
   ] {
-    for limit in 1..=2 {
-      var page = bo.get("{list}limit={limit}")
-      while json.parse(page.body).at("next").opt_text() is some(next) {
-        page = bo.get("{list}limit={limit}&after={next}")
-      }
-
-      expect page.status() == 200
-    }
+    for limit in 1..=2 { _ = scene.read_pages(bo, list, limit) }
   }
 
   for id in 1..=8 {
     _ = bo.get("/landings/{id}")
+    _ = bo.get("/corrections?landing_id={id}")
     expect post_correction(bo, id, `"wet_kg":1`).status() == 403
   }
 

@@ -103,6 +103,17 @@ pub fn post_correction(inspector: TestClient, landing_id: Int, findings: Str) ->
   )
 }
 
+// Follows `next` to the end of a list. `list` ends in `?` or `&`.
+pub fn read_pages(client: TestClient, list: Str, limit: Int) -> List<Reply> {
+  var pages: List<Reply> = [], after = ""
+  loop {
+    page = client.get("{list}limit={limit}{after}")
+    expect page.status() == 200
+    pages.push(page)
+    after = "&after={json.parse(page.body).at("next").opt_text() else return pages}"
+  }
+}
+
 // Seasons 1 to 5 are the years 2025 to 2029. In each, the sections Skerry and Voe share a quota of
 // 10 tonnes, whose id is the season's. Ann and Bo are licensed for both, Max is the manager, and
 // Ida the inspector. Deadlines are as long as they can be, so that a test can cut in past seasons.
