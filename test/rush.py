@@ -108,6 +108,33 @@ def send_the_largest_figures(manager, inspector, harvesters):
     assert call(manager, "GET", f"/quotas/{quota}")[1]["used_tonnes"] == 10
 
 
+def repeat_corrections(landing_ids, times):
+    """Copies those landings' corrections in the database, which is far quicker than sending them."""
+    columns = """landing_id, inspector_id, reason, overdraws,
+        section_id, landed_on, wet_kg, water_fraction, season_id, quota_id, dry_tonnes"""
+    statement = f"""insert into correction ({columns})
+        select {columns} from generate_series(1, {times}), correction where landing_id = any(array{landing_ids})"""
+    subprocess.run(["psql", "-Xq", "-c", statement, os.environ["DATABASE_URL"]], check=True)
+
+
+def add_corrected_landings(manager, inspector, name, count, corrections_each, reason):
+    """Returns the token of a new harvester who has just those landings, and the landings' ids."""
+    id, token = add_person("harvester")
+    _, sections = set_up(manager, [(id, token)], name, 1000)
+    load = dict(section_id=sections[0], landed_on=DAY, wet_kg=1000, water_fraction=0.8)
+    ids = [add(token, "/landings", **load)["id"] for _ in range(count)]
+    for id in ids:
+        add(inspector, f"/landings/{id}/corrections", reason=reason, wet_kg=900)
+    repeat_corrections(ids, corrections_each - 1)
+    return token, ids
+
+
+def list_a_much_corrected_landing(manager, inspector):
+    token, _ = add_corrected_landings(manager, inspector, "Tangle", 1, 12_000, "\U0001F33F" * 2000)
+    status, page = call(token, "GET", "/landings")
+    assert status == 200, (status, page)
+
+
 def revoke_in_a_rush(manager):
     """Once a revocation is answered, none of that token's waiting writes is saved, on either copy."""
     id, token = add_person("harvester")
@@ -157,6 +184,7 @@ try:
     add(manager, "/seasons", name="Short", starts_on=DAY, ends_on=DAY)
     race_for_a_quota(manager, inspector, harvesters)
     send_the_largest_figures(manager, inspector, harvesters)
+    list_a_much_corrected_landing(manager, inspector)
     revoke_in_a_rush(manager)
     misbehave(manager, harvesters)
 finally:
