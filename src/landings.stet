@@ -24,13 +24,19 @@ pub fn add_routes(edit router: http.Router<access.Bearer>) {
 
 data Declared is Row { id: Int, harvester_id: Int, declared_at: Moment, original: Entry }
 
+// A landing may have any number of corrections, so only a few are shown with it. That keeps a full
+// page of landings small enough to send. GET /corrections has them all.
+const corrections_shown = 10
+
+type LatestCorrections = List<Correction> where it.size <= corrections_shown
+
 data Landing is Json {
   id: Int,
   harvester_id: Int,
   declared_at: Moment,
   original: Entry,
   current: Entry,
-  corrections: List<Correction>,  // Oldest first.
+  corrections: LatestCorrections,  // Oldest first.
 }
 
 fn Declared.with_history(self, corrections: [Correction]) -> Landing {

@@ -256,3 +256,21 @@ test "a landing and a cut in its cap that arrive together are taken one after th
     }
   })
 }
+
+// This finds each route by itself, including any that's added later.
+test "no route sends more than ten corrections with one item" {
+  with_shore(shore => {
+    id = post_landing(shore.ann.client, shore.skerry, 1).int_at("id")
+    for wet_kg in 1..=12 { _ = post_correction(shore.ida, id, "\"wet_kg\":{wet_kg}") }
+
+    for (method, pattern) in scenarios.served_routes() {
+      if method != "GET" { continue }
+
+      for reader in [shore.ann.client, shore.ida] {
+        reply = reader.get(pattern.replace(":id", "{id}") + "?limit=1")
+        expect reply.status() == 200 or reply.text_at("code") == "wrong_role"
+        expect reply.body.count("Weighed again") <= 10
+      }
+    }
+  })
+}

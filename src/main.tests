@@ -87,7 +87,15 @@ type Step =
 
 data Quota { season: Int, sections: List<Int>, cap_grams: Int = 8 }
 data License { harvester: Harvester, section: Section, days: Days, is_revoked: Bool = false }
-data Landing { harvester: Harvester, original: Haul, current: Haul, flags: List<Bool> = [] }
+
+data Landing {
+  harvester: Harvester,
+  original: Haul,
+  current: Haul,
+  flags: List<Bool> = [],
+  corrections: List<Text> = [],  // Each as it was sent back to the inspector.
+}
+
 data People { max: TestClient, ida: TestClient, harvesters: List<Person> }
 
 // A row's id on the server is one more than its index here.
@@ -208,6 +216,7 @@ fn Model.correct(edit self, at: Int, figures: Figures, found: Haul) {
   @landings[at].current = haul
   overdraws = @left(quota) < min(was_left, 0)
   @landings[at].flags.push(overdraws)
+  @landings[at].corrections.push(reply.body)
   expect reply.json_at("overdraws") == "{overdraws}"
 }
 
@@ -288,17 +297,32 @@ fn Model.expect_sections(self, harvester: Harvester, day: Day) {
 }
 
 fn Model.expect_landings(self, harvester: Harvester) {
-  shown = @people.harvesters[harvester].client.get("/landings?limit=200")
+  client = @people.harvesters[harvester].client
+  shown = client.get("/landings?limit=200")
   own = @landings.filter(landing => landing.harvester == harvester)
   expect shown.int_at("items.size") == own.size
   for at, landing in own {
     expect shown.json_at("items.{at}.original").contains(landing.original.json_members(:all_four))
     expect shown.json_at("items.{at}.current").contains(landing.current.json_members(:all_four))
     expect shown.json_at("items.{at}.current.dry_tonnes") == tonnes(landing.current.dry_grams())
-    expect shown.int_at("items.{at}.corrections.size") == landing.flags.size
-    for nth, flag in landing.flags {
-      expect shown.json_at("items.{at}.corrections.{nth}.overdraws") == "{flag}"
+    expect shown.json_at("items.{at}.corrections")
+      == "[{landing.corrections.last_items(10).join(",")}]"
+    expect shown.int_at("items.{at}.correction_count") == landing.corrections.size
+    expect client.get("/landings/{shown.int_at("items.{at}.id")}").body
+      == shown.json_at("items.{at}")
+  }
+}
+
+// A harvester can read every correction of their own landings, and none of another's.
+fn Model.expect_corrections(self, harvester: Harvester) {
+  client = @people.harvesters[harvester].client
+  for at, landing in @landings {
+    var read: List<Text> = []
+    for page in scene.read_pages(client, "/corrections?landing_id={at + 1}&", limit: 4) {
+      for nth in 0..page.int_at("items.size") { read.push(page.json_at("items.{nth}")) }
     }
+
+    expect read == if landing.harvester == harvester { landing.corrections } else { [] }
   }
 }
 
@@ -340,6 +364,7 @@ fn compare(take_steps: fn(edit Model)) {
     model.expect_quotas()
     for harvester in 0..2 {
       model.expect_landings(harvester)
+      model.expect_corrections(harvester)
       for day in 0..=10 { model.expect_sections(harvester, day) }
     }
   })
@@ -399,6 +424,24 @@ test "it agrees as a landing is moved to each section and day, among quotas that
     }
 
     expect model.landings[0].flags.has(true) and model.landings[0].flags.has(false)
+  })
+}
+
+test "it agrees on landings that have from none to twelve corrections, made in turns" {
+  set_time_limit(5m)
+  compare(model => {
+    haul = Haul { section: 2, day: today, wet_grams: 1, water: :nearly_all }
+    counts = [12, 0, 11, 1, 10, 9]
+    for at in 0..counts.size { model.land(at % 2, haul) }
+    for round in 0..12 {
+      for at, count in counts {
+        if round < count {
+          model.correct(at, :wet, Haul { ..haul, wet_grams: 2 + round % 8 })
+        }
+      }
+    }
+
+    expect model.landings.map(landing => landing.corrections.size) == counts
   })
 }
 
