@@ -1,9 +1,7 @@
 # Notes
 
 ## Open questions about the spec
-- **Should there be a limit on corrections?** There's none, and a landing is always sent with all of its
-  own. About 12,000 with the longest reasons make a page of `GET /landings` fail with 507, and they can't
-  be deleted. The alternative is to send only the latest few, and page the rest by `GET /corrections`.
+None.
 
 ## Rules that must always hold
 1. No landing takes more than is left of its quota, even when declarations arrive together.
@@ -21,6 +19,7 @@
 8. Once a token's revocation or replacement has been answered, nothing more is saved with that token,
    even by a request that had already begun.
 9. No harvester's declaration is accepted after its deadline, and none is refused as late before it.
+10. Every correction can be read by those who may see its landing, and by nobody else.
 
 ## Other rules
 - Seasons don't overlap, and are added in order. There may be days between them, when all is closed.
@@ -49,6 +48,7 @@
 - A correction has `overdraws: true` if it took more from a quota and left it over its cap. That stays
   on the correction. The quota's `is_overdrawn` lasts, and its sections are closed, until it's back
   within its cap. Nothing carries over to the next season.
+- A landing may have any number of corrections, since a wrong figure must always be correctable.
 - Correcting `wet_kg` to 0 voids a landing: it's charged nothing, and causes no rest.
 - A correction that changes nothing is refused, and so is one that moves a landing into the future.
 - A figure with too many decimal places is refused, and not rounded. A water fraction is under 1.

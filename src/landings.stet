@@ -30,6 +30,8 @@ const corrections_shown = 10
 
 type LatestCorrections = List<Correction> where it.size <= corrections_shown
 
+data History { latest: LatestCorrections = [], count: Int = 0 }
+
 data Landing is Json {
   id: Int,
   harvester_id: Int,
@@ -37,16 +39,18 @@ data Landing is Json {
   original: Entry,
   current: Entry,
   corrections: LatestCorrections,  // Oldest first.
+  correction_count: Int,
 }
 
-fn Declared.with_history(self, corrections: [Correction]) -> Landing {
+fn Declared.with_history(self, history: History) -> Landing {
   Landing {
     id: @id,
     harvester_id: @harvester_id,
     declared_at: @declared_at,
     original: @original,
-    current: corrections.last()?.corrected else @original,
-    corrections,
+    current: history.latest.last()?.corrected else @original,
+    corrections: history.latest,
+    correction_count: history.count,
   }
 }
 
@@ -69,7 +73,7 @@ fn declare(declarant: Declarant, edit tx: Tx, load: Load) -> Created<Landing> {
   entry = Entry { load: Flat(load), charge: Flat(charge) }
   declared = save(edit tx, declarant, entry)
   ledger.add_charge(edit tx, declared.id, entry)
-  Created(declared.with_history([]))
+  Created(declared.with_history(History {}))
 }
 
 fn save(edit tx: Tx, declarant: Declarant, entry: Entry) -> Declared {
@@ -85,7 +89,7 @@ fn save(edit tx: Tx, declarant: Declarant, entry: Entry) -> Declared {
 
 fn show_landing(user: User, edit tx: Tx, id: Int) -> Landing {
   declared = error.found(tx.find<Declared>(access.visible_landings(user), id))
-  declared.with_history(corrections_of(edit tx, user, [id]))
+  declared.with_history(history_of(id, latest_corrections(edit tx, user, [id])))
 }
 
 data Filter is http.Query { harvester_id: Int?, quota_id: Int? }
@@ -96,16 +100,37 @@ fn list_landings(user: User, edit tx: Tx, filter: Filter, paging: Paging) -> Pag
   if filter.quota_id is some(id) { rows = rows.where(access.is_charged_to(id)) }
 
   page = tx.page<Declared>(rows, "id", paging.page())
-  found = corrections_of(edit tx, user, page.items.map(declared => declared.id))
-  items = page.items.map(declared => {
-    declared.with_history(found.filter(correction => correction.landing_id == declared.id))
-  })
-
+  found = latest_corrections(edit tx, user, page.items.map(declared => declared.id))
+  items = page.items.map(declared => declared.with_history(history_of(declared.id, found)))
   Page { items, next: page.next }
 }
 
-fn corrections_of(edit tx: Tx, user: User, landing_ids: [Int]) -> List<Correction> {
-  tx.all<Correction>("""
-    select * from {access.visible_corrections(user)} where landing_id = any({landing_ids}) order by id
+// A correction, and how many its landing has in all.
+data Counted is Row { correction: Correction, correction_count: Int }
+
+// The latest are picked by their ids, so that the others' reasons are never read.
+fn latest_corrections(edit tx: Tx, user: User, landing_ids: [Int]) -> List<Counted> {
+  visible = access.visible_corrections(user)
+  tx.all<Counted>("""
+    select correction.*, latest.correction_count
+    from (
+      select count(*) as correction_count,
+        unnest((array_agg(id order by id desc))[1:{corrections_shown}::int]) as id
+      from {visible} where landing_id = any({landing_ids}) group by landing_id
+    ) latest
+    join {visible} on correction.id = latest.id
+    order by correction.id
     """)
+}
+
+fn history_of(landing_id: Int, found: [Counted]) -> History {
+  var history = History {}
+  for counted in found {
+    if counted.correction.landing_id == landing_id {
+      history.latest.push(counted.correction)
+      history.count = counted.correction_count
+    }
+  }
+
+  history
 }

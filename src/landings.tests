@@ -274,3 +274,22 @@ test "no route sends more than ten corrections with one item" {
     }
   })
 }
+
+test "a landing shows its latest ten corrections, and how many it has in all" {
+  with_shore(shore => {
+    ann = shore.ann.client
+    declared = post_landing(ann, shore.skerry, 0.5)
+    expect declared.int_at("correction_count") == 0
+    for wet_kg in 1..=12 { _ = post_correction(shore.ida, 1, "\"wet_kg\":{wet_kg}") }
+
+    shown = ann.get("/landings/1")
+    expect shown.int_at("correction_count") == 12 and shown.int_at("corrections.size") == 10
+    for at in 0..10 {
+      expect shown.json_at("corrections.{at}.corrected.wet_kg") == "{at + 3}.000"
+    }
+
+    expect shown.json_at("original.wet_kg") == "1000.000"
+    expect shown.json_at("current.wet_kg") == "12.000"
+    expect ann.get("/landings").json_at("items") == "[{shown.body}]"
+  })
+}

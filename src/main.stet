@@ -15,6 +15,8 @@
 //    route, and standings.cuts_show_only_as_rests is a proof about others' cuts.
 // 8. Tokens: access.wait_for_turn looks at the token again, and holds it until the commit.
 // 9. Deadlines: rules.accept. The database doesn't know the shore's date, so it has no rule for it.
+// 10. Reading corrections: GET /corrections pages all of access.visible_corrections, and main.tests
+//     reads each landing's that way. A landing's own reply holds only landings.LatestCorrections.
 
 import cores
 import keys

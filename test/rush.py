@@ -44,10 +44,10 @@ def add_person(role):
     return id, add(ADMIN, f"/accounts/{id}/token")["token"]
 
 
-def read_all(token, path):
+def read_all(token, path, query=""):
     items, after = [], ""
     while after is not None:
-        status, page = call(token, "GET", f"{path}?after={after}")
+        status, page = call(token, "GET", f"{path}?{query}after={after}")
         assert status == 200, (path, status, page)
         items += page["items"]
         after = page.get("next")
@@ -130,9 +130,25 @@ def add_corrected_landings(manager, inspector, name, count, corrections_each, re
 
 
 def list_a_much_corrected_landing(manager, inspector):
-    token, _ = add_corrected_landings(manager, inspector, "Tangle", 1, 12_000, "\U0001F33F" * 2000)
+    token, [id] = add_corrected_landings(manager, inspector, "Tangle", 1, 12_000, "\U0001F33F" * 2000)
     status, page = call(token, "GET", "/landings")
     assert status == 200, (status, page)
+    [landing] = page["items"]
+    assert call(inspector, "GET", f"/landings/{id}") == (200, landing)
+
+    corrections = read_all(token, "/corrections", f"landing_id={id}&limit=200&")
+    assert landing["correction_count"] == len({correction["id"] for correction in corrections}) == 12_000
+    assert landing["corrections"] == corrections[-10:]
+
+
+def list_the_largest_pages(manager, inspector):
+    """An emoji takes four bytes in JSON, and a control character six."""
+    for name, reason in [("Sloke", "\U0001F33F" * 2000), ("Carrageen", "\x01" * 2000)]:
+        token, _ = add_corrected_landings(manager, inspector, name, 200, 10, reason)
+        status, page = call(token, "GET", "/landings?limit=200")
+        assert status == 200, (status, page)
+        reasons = [[correction["reason"] for correction in landing["corrections"]] for landing in page["items"]]
+        assert reasons == [[reason] * 10] * 200
 
 
 def revoke_in_a_rush(manager):
@@ -185,6 +201,7 @@ try:
     race_for_a_quota(manager, inspector, harvesters)
     send_the_largest_figures(manager, inspector, harvesters)
     list_a_much_corrected_landing(manager, inspector)
+    list_the_largest_pages(manager, inspector)
     revoke_in_a_rush(manager)
     misbehave(manager, harvesters)
 finally:
