@@ -30,3 +30,14 @@ test "two sections can't have one name" {
     expect max.patch("/sections/{id}", skerry).status() == 409
   })
 }
+
+test "a section can't be renamed to a name that's taken, but may keep its own" {
+  with_server(() => {
+    max = add_person("max", :manager).client
+    (north, south) = (scene.new_section(max, "North"), scene.new_section(max, "South"))
+    refused = max.patch("/sections/{south}", `{"name":"North"}`)
+    expect refused.status() == 409 and refused.text_at("code") == "name_taken"
+    expect max.get("/sections").text_at("items.1.name") == "South"
+    expect max.patch("/sections/{north}", `{"name":"North"}`).status() == 200
+  })
+}
