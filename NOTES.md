@@ -4,14 +4,16 @@
 None.
 
 ## Rules that must always hold
-1. No landing takes more than is left of its quota, even when declarations arrive together.
-2. Nobody lands seaweed from a section that they aren't licensed for on that day.
-3. No landing is accepted from a section that is resting.
-4. A quota is charged exactly the dry weight of its landings, as corrected: none twice, none missed.
+1. No declaration takes more than is left of its quota, even when declarations arrive together.
+2. No declaration is accepted from a section that its harvester isn't licensed for on that day.
+3. No declaration is accepted from a section that is resting.
+4. A quota is charged exactly the dry weight of its landings, declared and found, as corrected: none
+   twice, none missed.
 5. Only an inspector can correct a landing, and what was first declared is never lost.
 6. A correction that overdraws a quota is recorded and flagged, never hidden.
-7. A harvester can't see or use another harvester's licenses or landings, or their corrections. No
-   reply, refusal or page's `next` depends on those, except through:
+7. A harvester can't see or use another harvester's licenses or landings, or their corrections, or a
+   found load that names nobody, or any finding. No reply, refusal or page's `next` depends on those,
+   except through:
    - how much of each quota has been used;
    - for a section and a day that the harvester is licensed for, whether it's resting and through
      which season, or else whether it's closed by a later cut (`cut_since`);
@@ -20,6 +22,10 @@ None.
    even by a request that had already begun.
 9. No harvester's declaration is accepted after its deadline, and none is refused as late before it.
 10. Every correction can be read by those who may see its landing, and by nobody else.
+11. Only an inspector can record a found load. It's saved with exactly the breaches that applied, and its
+    finding never changes.
+12. Without `another_load`, no found load is saved beside a landing that it matches, and no declaration
+    beside a found load that it matches, even when they arrive together.
 
 ## Other rules
 - Seasons don't overlap, and are added in order. There may be days between them, when all is closed.
@@ -36,7 +42,7 @@ None.
 - A cap can be cut to below what's been used. The quota then shows as overdrawn.
 - Both dates of a season or a license are included. A revoked license allows no further declaration,
   even of a load that was landed before it was revoked.
-- A landing that doesn't fit is refused whole, and leaves no record.
+- A declaration that doesn't fit is refused whole, and leaves no record.
 - A new `declare_within_days` applies at once, to every harvester, and landings that were accepted stand.
   A declaration is judged by the number and the date as they are when its turn to write comes.
 - The list of sections takes no account of deadlines, so a past day can be open and yet too late.
@@ -45,6 +51,12 @@ None.
 - A correction records what happened, so no license, deadline, rest or cap refuses it, and landings
   that were accepted in the meantime stand. It does need a quota to charge: if the true section had none
   in that season, a manager first sets one, with a cap of 0 if need be.
+- A found load needs a quota in the same way, and one from a section that doesn't exist gets `no_quota`.
+- A found load's `harvester_id` is checked before its other refusals, and a null is the same as leaving
+  it out. No correction changes it: to name someone else, void the load and record it again.
+- A found load is judged by the licenses as they are when it's recorded, so it's `not_licensed` if the
+  license has been revoked since it was cut.
+- A filter with an empty value, such as `?source=`, filters nothing.
 - A correction has `overdraws: true` if it took more from a quota and left it over its cap. That stays
   on the correction. The quota's `is_overdrawn` lasts, and its sections are closed, until it's back
   within its cap. Nothing carries over to the next season.
