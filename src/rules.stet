@@ -1,5 +1,5 @@
-// Decides whether a section is open, and whether a landing is accepted. It uses no database:
-// standings.stet finds the facts.
+// Decides whether a section is open, whether a declaration is accepted, and which rules a found
+// load broke. It uses no database: standings.stet finds the facts.
 import error
 import json { Json }
 import sql { Row }
@@ -82,6 +82,10 @@ fn Standing.is_cut_since(self, season_id: SeasonId) -> Bool {
   @next_cut is some(cut) and cut <= season_id + @fallow_seasons
 }
 
+fn Standing.is_too_late(self, load: Load, today: Date) -> Bool {
+  @declare_within_days is some(days) and today.day_number() - load.landed_on.day_number() > days
+}
+
 // Returns the season and the quota that a landing would be charged to, or fails if it's closed.
 fn Standing.opening(self) -> (Int, Quota) {
   season_id = @season_id else fail Refusal.out_of_season
@@ -150,13 +154,90 @@ pub fn accept(load: Load, licensed: Standing?, today: Date) -> Charge {
   standing = licensed else fail Refusal.not_licensed
 
   // Being late doesn't close a section, so this is no part of `opening`.
-  within_days = standing.declare_within_days else fail Refusal.out_of_season
-  if today.day_number() - load.landed_on.day_number() > within_days { fail Refusal.too_late }
+  if standing.is_too_late(load, today) { fail Refusal.too_late }
 
   (season_id, quota) = standing.opening()
   dry_tonnes = load.dry_tonnes()
   if dry_tonnes > quota.balance.remaining() { fail Refusal.over_quota }
   Charge { quota_id: quota.id, season_id, dry_tonnes }
+}
+
+// A rule that a found load broke. A finding lists them in this order.
+pub type Breach = not_licensed | too_late | resting | cut_since | over_quota
+
+pub data Assessment { charge: Charge, breaches: List<Breach> }
+
+// A found load has been cut whatever the rules say, so what would refuse a declaration is only
+// listed. `section` is the standing on the load's date, or none if there's no such section.
+pub fn assess(load: Load, section: Standing?, today: Date, is_unlicensed: Bool) -> Assessment {
+  // No license, deadline, rest or cap refuses it.
+  claim if load.wet_kg == 0 {
+    fails :empty_load
+  } else if load.landed_on > today {
+    fails :future_date
+  } else if not has_quota(section) {
+    fails :no_quota
+  } else {
+    succeeds
+  }
+
+  // The whole dry weight goes to the section's own quota, however little is left.
+  claim if succeeds {
+    result.charge.dry_tonnes == dry_weight(load.wet_kg, load.water_fraction)
+      and section is some(standing)
+      and standing.season_id == some(result.charge.season_id)
+      and standing.quota is some(quota)
+      and quota.id == result.charge.quota_id
+  }
+
+  // Each breach is listed just when it applies.
+  claim if succeeds and section is some(standing) {
+    result.breaches.has(:not_licensed) == is_unlicensed
+      and result.breaches.has(:too_late) == is_past_deadline(standing, load, today)
+      and result.breaches.has(:resting) == is_resting(standing)
+      and result.breaches.has(:cut_since) == is_cut_too_soon_after(standing)
+      and result.breaches.has(:over_quota) == not has_room(standing, result.charge.dry_tonnes.units)
+  }
+
+  // They're in order, and none is there twice.
+  claim if succeeds {
+    every at in 1..result.breaches.size { Int(result.breaches[at - 1]) < Int(result.breaches[at]) }
+  }
+
+  if load.wet_kg == 0 { fail Refusal.empty_load }
+  if load.landed_on > today { fail Refusal.future_date }
+  standing = section else fail Refusal.no_quota
+  season_id = standing.season_id else fail Refusal.no_quota
+  quota = standing.quota else fail Refusal.no_quota
+  dry_tonnes = load.dry_tonnes()
+
+  var breaches: List<Breach> = []
+  if is_unlicensed { breaches.push(:not_licensed) }
+  if standing.is_too_late(load, today) { breaches.push(:too_late) }
+  if standing.rests_through() is not none { breaches.push(:resting) }
+  if standing.is_cut_since(season_id) { breaches.push(:cut_since) }
+  if dry_tonnes > quota.balance.remaining() { breaches.push(:over_quota) }
+  Assessment { charge: Charge { quota_id: quota.id, season_id, dry_tonnes }, breaches }
+}
+
+// Nobody is blamed for a load that they could have declared, and no load that would have been
+// refused gets a clean finding. Nothing calls this code, which is only here to be proved.
+pub fn is_clean_just_when_declarable(
+  load: Load,
+  standing: Standing,
+  today: Date,
+  is_unlicensed: Bool,
+) -> Bool fails nothing {
+  claim result
+
+  licensed = if is_unlicensed { none } else { some(standing) }
+  declared = some(accept(load, licensed, today)) catch _ { none }
+  found = assess(load, standing, today, is_unlicensed) catch _ { return declared is none }
+  declared == if found.breaches.is_empty() { some(found.charge) } else { none }
+}
+
+spec fn has_quota(section: Standing?) -> Bool {
+  section is some(standing) and standing.season_id is not none and standing.quota is not none
 }
 
 // The last day for declaring it was before today.
@@ -182,10 +263,15 @@ spec fn would_rest_in(standing: Standing, later: Int) -> Bool {
 
 // A cut in this season would have a full rest on each side.
 pub spec fn is_rested(standing: Standing) -> Bool {
-  standing.season_id is some(season)
+  standing.season_id is not none
     and not is_resting(standing)
-    and not (standing.next_cut is some(cut)
-      and seasons_between(season, cut) < standing.fallow_seasons)
+    and not is_cut_too_soon_after(standing)
+}
+
+spec fn is_cut_too_soon_after(standing: Standing) -> Bool {
+  standing.season_id is some(season)
+    and standing.next_cut is some(cut)
+    and seasons_between(season, cut) < standing.fallow_seasons
 }
 
 spec fn seasons_between(earlier: Int, later: Int) -> Int { later - earlier - 1 }

@@ -51,3 +51,27 @@ expect cut(last: 4, next: 6).closure() == :resting
 expect cut(next: 7).closure() == :cut_since and cut(next: 7).rests_through() is none
 expect cut(next: 8).closure() is none
 expect Standing { ..cut(last: 4, next: 6), fallow_seasons: 0 }.closure() is none
+
+test "a found load is charged in full, and is over its quota from the first gram too many" {
+  expect assess(load_of(2000), having_used(9), today, is_unlicensed: false).breaches == []
+  expect assess(load_of(2000.002), having_used(9), today, is_unlicensed: false) == Assessment {
+    charge: Charge { quota_id: 7, season_id: 5, dry_tonnes: 1.000001 },
+    breaches: [:over_quota],
+  }
+}
+
+test "a found load can break every rule at once" {
+  standing = Standing { ..having_used(11), last_cut: 4, next_cut: 6 }
+  next_month = today.plus_days(31) else panic("that's a date")
+  expect assess(load_of(1), standing, next_month, is_unlicensed: true).breaches
+    == [:not_licensed, :too_late, :resting, :cut_since, :over_quota]
+}
+
+test "a found load needs a weight, a date that has come, and a quota" {
+  yesterday = today.plus_days(-1) else panic("that's a date")
+  expect assess(load_of(0), none, yesterday, is_unlicensed: false) fails :empty_load
+  expect assess(load_of(1), none, yesterday, is_unlicensed: false) fails :future_date
+  expect assess(load_of(1), none, today, is_unlicensed: false) fails :no_quota
+  uncovered = Standing { ..having_used(0), quota: none }
+  expect assess(load_of(1), uncovered, today, is_unlicensed: false) fails :no_quota
+}
