@@ -221,6 +221,14 @@ pub fn Manager.harvesters(self) -> sql.Rows<Accounts> {
   Accounts.rows().read_only().where("role = 'harvester'")
 }
 
+// Lets an inspector ask what that harvester could. Returns none if the account isn't a harvester's.
+pub fn Inspector.find_harvester(self, edit tx: Tx, id: Int) -> Harvester? {
+  claim if succeeds and result is some(harvester) { harvester.id == id }
+
+  _ = try tx.one<Int>("select id from {Accounts.rows()} where id = {id} and role = 'harvester'")
+  Harvester { id }
+}
+
 // The admin's own account is left out, so that it can't be given a token that outlasts the setting.
 pub fn Admin.accounts(self) -> sql.Writable<Accounts, sql.Everyone> {
   Accounts.rows().restrict_to("role <> 'admin'")
@@ -303,8 +311,17 @@ pub fn Manager.quota_sections(self) -> sql.Writable<QuotaSections, sql.Everyone>
 pub type Landings {}
 Landings is tables.Shared { name = "landing" }
 
+pub Landings is row_ids.Table {
+  Key = Int
+  fn column() -> row_ids.Column { Landings.whole().ids_in("id") }
+}
+
 pub fn Declarant.landings(self) -> sql.Writable<Landings, sql.Everyone> {
-  Landings.rows().restrict_to("harvester_id = {@harvester.id}")
+  Landings.rows().restrict_to("source = 'declared' and harvester_id = {@harvester.id}")
+}
+
+pub fn Inspector.found_loads(self) -> sql.Writable<Landings, sql.Everyone> {
+  Landings.rows().restrict_to("source = 'found' and inspector_id = {@id}")
 }
 
 pub fn Inspector.landings(self) -> sql.Rows<Landings> { Landings.rows().read_only() }
@@ -312,6 +329,12 @@ pub fn Inspector.landings(self) -> sql.Rows<Landings> { Landings.rows().read_onl
 pub fn visible_landings(user: User) -> sql.Rows<Landings> {
   all = Landings.rows().read_only()
   if user.is_official() { all } else { all.where("harvester_id = {user.id}") }
+}
+
+pub fn User.may_see_findings(self) -> Bool {
+  claim result == (@role == :inspector or @role == :manager)
+
+  @is_official()
 }
 
 pub type Charges {}

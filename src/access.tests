@@ -17,7 +17,7 @@ fn with_season(then: fn()) {
   })
 }
 
-// A harvester who has a section, a quota and corrected landings of their own.
+// A harvester who has a section, a quota and corrected landings of their own, declared and found.
 fn set_up_harvester(name: Str) -> Customer {
   (manager, inspector) =
     (add_person("manager", :manager).client, add_person("inspector", :inspector).client)
@@ -38,6 +38,9 @@ fn set_up_harvester(name: Str) -> Customer {
     _ = scene.post_correction(inspector, landing, `"wet_kg":900,"water_fraction":0.6`)
   }
 
+  found = scene.post_found_load(inspector, harvester.id, section, 0.5, "2027-02-28").int_at("id")
+  _ = scene.post_correction(inspector, found, `"wet_kg":900`)
+
   for list in ["/licenses", "/landings", "/corrections"] {
     next = harvester.client.get("{list}?limit=1").text_at("next")
     _ = harvester.client.get("{list}?after={next}")
@@ -52,11 +55,13 @@ fn set_up_harvester(name: Str) -> Customer {
       "POST PUT PATCH DELETE /licenses/*",
       "POST PUT PATCH DELETE /quotas/*",
       "POST /landings/:id/corrections",
+      "POST /found-loads",
     ],
     refused: [
       (harvester.client, "POST PUT PATCH DELETE /* except /landings"),
-      (inspector, "POST PUT PATCH DELETE /* except /landings/:id/corrections"),
+      (inspector, "POST PUT PATCH DELETE /* except /landings/:id/corrections /found-loads"),
       (manager, "POST PUT PATCH DELETE /landings/*"),
+      (manager, "POST /found-loads"),
       (scene.admin(), "POST PUT PATCH DELETE /* except /accounts/*"),
     ],
     never_changes: [([harvester.client, manager, scene.admin()], "select * from correction")],

@@ -11,7 +11,7 @@ import server/row
 import server/row_ids { Id }
 import server/verbs { Verbs }
 import ./access { Corrections, Inspector, User }
-import ./fields { Paging }
+import ./fields { Paging, Reason }
 import ./ledger { Entry }
 import ./rules { Charge, Load, Refusal }
 import ./shore_time
@@ -40,9 +40,6 @@ fn list_corrections(user: User, filter: Filter, paging: Paging) -> Page<Correcti
   if filter.overdraws is some(wanted) { rows = rows.where("overdraws = {wanted}") }
   db.page<Correction>(rows, "id", paging.page())
 }
-
-type Reason = Text
-  where it.char_count() <= 2000 and not it.is_blank(), "must have 1 to 2,000 characters"
 
 // A field that's left out stays as it is now. A wet weight of 0 voids the landing.
 data Findings {

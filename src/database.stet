@@ -290,5 +290,93 @@ pub Migrations is db.Schema {
           check (declare_within_days between 0 and 10000)
         """,
     ),
+    // A finding is part of its landing's row, so landing_is_final and landing_is_kept cover it.
+    db.step(
+      "add_found_loads",
+      """
+        alter table landing
+          alter column harvester_id drop not null,
+          add column source text not null default 'declared',
+          add column inspector_id bigint references account,
+          add column reason text,
+          add column breaches text[],
+          add constraint landing_suits_its_source check (
+            (source = 'found' and num_nulls(inspector_id, reason, breaches) = 0)
+            or (source = 'declared' and harvester_id is not null
+              and num_nonnulls(inspector_id, reason, breaches) = 0))
+        """,
+    ),
+    db_rules.on_insert(
+      "found_load_is_by_inspector",
+      "landing",
+      """
+        new.source = 'declared'
+          or exists (select 1 from account where id = new.inspector_id and role = 'inspector')
+        """,
+    ),
+    // The database doesn't know the shore's date, so it takes the writer's word for `too_late`. The
+    // balance is read at the commit, so a found load needs a transaction of its own.
+    db_rules.on_insert(
+      "found_load_lists_its_breaches",
+      "landing",
+      """
+        new.source = 'declared' or new.breaches = array_remove(array[
+          case when new.harvester_id is not null and not exists (
+            select 1 from license
+            where harvester_id = new.harvester_id and section_id = new.section_id
+              and revoked_at is null and new.landed_on between valid_from and valid_until)
+          then 'not_licensed' end,
+          case when 'too_late' = any(new.breaches) then 'too_late' end,
+          case when exists (
+            select 1 from section join charge on charge.section_id = section.id
+            where section.id = new.section_id and charge.dry_tonnes > 0
+              and charge.season_id between new.season_id - section.fallow_seasons
+                and new.season_id - 1)
+          then 'resting' end,
+          case when exists (
+            select 1 from section join charge on charge.section_id = section.id
+            where section.id = new.section_id and charge.dry_tonnes > 0
+              and charge.season_id between new.season_id + 1
+                and new.season_id + section.fallow_seasons)
+          then 'cut_since' end,
+          case when exists (select 1 from quota where id = new.quota_id and used_tonnes > cap_tonnes)
+          then 'over_quota' end
+        ], null)
+        """,
+    ),
+    // These three are the rules that they replace, with found loads let off.
+    db_rules.on_insert(
+      "declared_landing_is_licensed",
+      "landing",
+      """
+        new.source = 'found' or exists (
+          select 1 from license
+          where harvester_id = new.harvester_id and section_id = new.section_id
+            and revoked_at is null and new.landed_on between valid_from and valid_until)
+        """,
+    ),
+    db_rules.on_insert(
+      "declared_landing_fits_quota",
+      "landing",
+      """
+        new.source = 'found'
+          or exists (select 1 from quota where id = new.quota_id and used_tonnes <= cap_tonnes)
+        """,
+    ),
+    db_rules.on_insert(
+      "declared_landing_keeps_rest",
+      "landing",
+      """
+        new.source = 'found' or not exists (
+          select 1 from section join charge on charge.section_id = section.id
+          where section.id = new.section_id and charge.dry_tonnes > 0
+            and charge.season_id <> new.season_id
+            and charge.season_id between new.season_id - section.fallow_seasons
+              and new.season_id + section.fallow_seasons)
+        """,
+    ),
+    db_rules.drop("landing_is_licensed"),
+    db_rules.drop("landing_fits_quota"),
+    db_rules.drop("landing_keeps_rest"),
   ]
 }

@@ -61,6 +61,69 @@ test "the database refuses a landing that breaks a rule" {
   })
 }
 
+// The same for a tonne from section 1 on a season's first day, with any source and finding.
+fn record(
+  harvester_id: Int?,
+  inspector_id: Int?,
+  breaches: List<Text>?,
+  season_id: Int = 2,
+  source: Str = "found",
+) -> List<Sql> {
+  reason: Text? = if breaches is none { none } else { "On the pier" }
+  listed = breaches.map(names => names.join(","))
+  var statements = land(0, 1, season_id, 1)
+  statements[0] = """
+    insert into landing (id, source, harvester_id, inspector_id, reason, breaches,
+      section_id, landed_on, wet_kg, water_fraction, season_id, quota_id, dry_tonnes)
+    values (99, {source}, {harvester_id}, {inspector_id}, {reason}, string_to_array({listed}::text, ','),
+      1, make_date({2024 + season_id}::int, 1, 1), 1000, 0, {season_id}, {season_id}, 1)
+    """
+  statements
+}
+
+test "the database takes a found load only from an inspector, and with just its breaches" {
+  with_shore(shore => {
+    (cy, ivo) = (add_person("cy", :harvester).id, add_person("ivo", :inspector).id)
+    for year in 2025..=2027 {
+      _ = post_landing(shore.ann.client, shore.skerry, 10, "{year}-01-01")
+    }
+
+    shore.set_fallow(shore.skerry, 1)
+
+    breaches: List<Text> = ["not_licensed", "resting", "cut_since", "over_quota"]
+    wrong_lists = breaches.map(left_out => breaches.filter(breach => breach != left_out))
+    for wrong in wrong_lists + [breaches.reversed()] {
+      expect outcome(record(cy, ivo, wrong)).contains("found_load_lists_its_breaches")
+    }
+
+    for blameless in [some(shore.ann.id), none] {
+      expect outcome(record(blameless, ivo, breaches)).contains("found_load_lists_its_breaches")
+    }
+
+    expect outcome(record(cy, cy, breaches)).contains("found_load_is_by_inspector")
+    expect outcome(record(cy, ivo, breaches)) == "saved"
+    expect outcome(["update landing set reason = 'None' where id = 99"])
+      .contains("landing_is_final")
+  })
+}
+
+test "the database gives a declaration no way round its rules, by a finding or another source" {
+  with_shore(shore => {
+    (ann, ivo) = (shore.ann.id, add_person("ivo", :inspector).id)
+    for unsuited in [
+      record(none, none, none, source: "declared"),
+      record(ann, ivo, some([]), source: "declared"),
+      record(ann, ivo, some([]), source: "lost"),
+      record(ann, none, none),
+    ] {
+      // That's how a broken check constraint is reported, here landing_suits_its_source.
+      expect outcome(unsuited) == "a value is invalid"
+    }
+
+    expect outcome(record(ann, none, none, source: "declared")) == "saved"
+  })
+}
+
 // What the server would write for a correction of landing 1, if it checked nothing.
 fn correct(
   section_id: Int,

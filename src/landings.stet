@@ -1,5 +1,5 @@
-// Harvesters declare landings, which are then shown with their corrections. A refused one leaves no
-// record.
+// Harvesters declare landings, and a refused one leaves no record. Every landing, declared or
+// found, is shown here with its corrections.
 import error
 import format { Flat }
 import json { Json }
@@ -7,12 +7,13 @@ import sql { Row }
 import server/db { Page, Tx }
 import server/http { Created }
 import server/row
+import server/row_ids { Id }
 import server/verbs { Verbs }
-import ./access { Declarant, User }
+import ./access { Declarant, Landings, User }
 import ./corrections { Correction }
 import ./fields { Paging }
 import ./ledger { Entry }
-import ./rules { Load }
+import ./rules { Breach, Load, Source }
 import ./shore_time
 import ./standings
 
@@ -22,19 +23,37 @@ pub fn add_routes(edit router: http.Router<access.Bearer>) {
   router.query("GET /landings/:id", show_landing)
 }
 
-data Declared is Row { id: Int, harvester_id: Int, declared_at: Moment, original: Entry }
+pub data Stored is Row {
+  id: Int,
+  harvester_id: Int?,
+  source: Source,
+  declared_at: Moment,
+  original: Entry,
+  // Only a found load has these.
+  inspector_id: Int?,
+  reason: Text?,
+  breaches: List<Breach>?,
+}
+
+pub data Finding { inspector_id: Int, reason: Text, breaches: List<Breach> }
+
+fn Stored.finding(self) -> Finding? {
+  Finding { inspector_id: try @inspector_id, reason: try @reason, breaches: try @breaches }
+}
 
 // A landing may have any number of corrections, so only a few are shown with it. That keeps a full
 // page of landings small enough to send. GET /corrections has them all.
 const corrections_shown = 10
 
-type LatestCorrections = List<Correction> where it.size <= corrections_shown
+pub type LatestCorrections = List<Correction> where it.size <= corrections_shown
 
-data History { latest: LatestCorrections = [], count: Int = 0 }
+pub data History { latest: LatestCorrections = [], count: Int = 0 }
 
-data Landing is Json {
-  id: Int,
-  harvester_id: Int,
+pub data Landing {
+  id: Id<Landings>,
+  harvester_id: Int?,
+  source: Source,
+  finding: Finding?,
   declared_at: Moment,
   original: Entry,
   current: Entry,
@@ -42,10 +61,17 @@ data Landing is Json {
   correction_count: Int,
 }
 
-fn Declared.with_history(self, history: History) -> Landing {
+pub Landing is Json { writes_null = true }
+pub Landing is row_ids.Searchable { skip finding }  // It's part of the landing's own row.
+
+pub fn Stored.view(self, history: History, shows_finding: Bool) -> Landing {
+  claim shows_finding or result.finding is none
+
   Landing {
-    id: @id,
+    id: Id(@id),
     harvester_id: @harvester_id,
+    source: @source,
+    finding: if shows_finding { @finding() } else { none },
     declared_at: @declared_at,
     original: @original,
     current: history.latest.last()?.corrected else @original,
@@ -71,14 +97,14 @@ fn declare(declarant: Declarant, edit tx: Tx, load: Load) -> Created<Landing> {
   }
 
   entry = Entry { load: Flat(load), charge: Flat(charge) }
-  declared = save(edit tx, declarant, entry)
-  ledger.add_charge(edit tx, declared.id, entry)
-  Created(declared.with_history(History {}))
+  stored = save(edit tx, declarant, entry)
+  ledger.add_charge(edit tx, stored.id, entry)
+  Created(stored.view(History {}, shows_finding: false))
 }
 
-fn save(edit tx: Tx, declarant: Declarant, entry: Entry) -> Declared {
+fn save(edit tx: Tx, declarant: Declarant, entry: Entry) -> Stored {
   (load, charge) = (entry.load.value, entry.charge.value)
-  row.required(tx.execute_one<Declared>("""
+  row.required(tx.execute_one<Stored>("""
     insert into {declarant.landings()}
       (harvester_id, section_id, landed_on, wet_kg, water_fraction, season_id, quota_id, dry_tonnes)
     values ({declarant.harvester.id}, {load.section_id}, {load.landed_on}, {load.wet_kg},
@@ -88,8 +114,8 @@ fn save(edit tx: Tx, declarant: Declarant, entry: Entry) -> Declared {
 }
 
 fn show_landing(user: User, edit tx: Tx, id: Int) -> Landing {
-  declared = error.found(tx.find<Declared>(access.visible_landings(user), id))
-  declared.with_history(history_of(id, latest_corrections(edit tx, user, [id])))
+  stored = error.found(tx.find<Stored>(access.visible_landings(user), id))
+  stored.view(history_of(id, latest_corrections(edit tx, user, [id])), user.may_see_findings())
 }
 
 data Filter is http.Query { harvester_id: Int?, quota_id: Int? }
@@ -99,9 +125,10 @@ fn list_landings(user: User, edit tx: Tx, filter: Filter, paging: Paging) -> Pag
   if filter.harvester_id is some(id) { rows = rows.where("harvester_id = {id}") }
   if filter.quota_id is some(id) { rows = rows.where(access.is_charged_to(id)) }
 
-  page = tx.page<Declared>(rows, "id", paging.page())
-  found = latest_corrections(edit tx, user, page.items.map(declared => declared.id))
-  items = page.items.map(declared => declared.with_history(history_of(declared.id, found)))
+  page = tx.page<Stored>(rows, "id", paging.page())
+  found = latest_corrections(edit tx, user, page.items.map(stored => stored.id))
+  items =
+    page.items.map(stored => stored.view(history_of(stored.id, found), user.may_see_findings()))
   Page { items, next: page.next }
 }
 

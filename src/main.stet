@@ -2,9 +2,9 @@
 // database. database.stet has the tables, and access.stet says who may do what.
 //
 // What keeps each rule in NOTES.md. The names with underscores are rules in database.stet.
-// 1. Caps: rules.accept, while writers take turns (access.stet), and landing_fits_quota.
-// 2. Licenses: the query in standings.stet, and landing_is_licensed.
-// 3. Rests: that query and rules.accept, and landing_keeps_rest.
+// 1. Caps: rules.accept, while writers take turns (access.stet), and declared_landing_fits_quota.
+// 2. Licenses: the query in standings.stet, and declared_landing_is_licensed.
+// 3. Rests: that query and rules.accept, and declared_landing_keeps_rest.
 //    Rules 1 and 3 go by a row's season, under landing_is_in_season and correction_is_in_season.
 // 4. Balances: only ledger.stet changes one, under quota_adds_up, landing_is_charged,
 //    charge_is_kept, charge_keeps_its_landing and charge_follows_the_record.
@@ -13,10 +13,13 @@
 // 6. The flag: adjustment.settle, and correction_flags_overdraw.
 // 7. Privacy: a statement gets its rows from access.stet. access.tests and privacy.tests try each
 //    route, and standings.cuts_show_only_as_rests is a proof about others' cuts.
+//    landings.Stored.view leaves out a finding, unless access.User.may_see_findings.
 // 8. Tokens: access.wait_for_turn looks at the token again, and holds it until the commit.
 // 9. Deadlines: rules.accept. The database doesn't know the shore's date, so it has no rule for it.
 // 10. Reading corrections: GET /corrections pages all of access.visible_corrections, and main.tests
 //     reads each landing's that way. A landing's own reply holds only landings.LatestCorrections.
+// 11. Found loads: only an Inspector can write one, and rules.assess lists its breaches, under
+//     found_load_is_by_inspector, found_load_lists_its_breaches and landing_is_final.
 
 import cores
 import keys
@@ -29,6 +32,7 @@ import ./access
 import ./accounts
 import ./corrections
 import ./database
+import ./found_loads
 import ./landings
 import ./ledger
 import ./licenses
@@ -41,8 +45,9 @@ import ./standings
 
 // ## What's proved of every route, including any that's added later
 
-// The facts for a declaration or a correction are read only once it's that writer's turn.
+// The facts for a landing or a correction are read only once it's that writer's turn.
 claim before standings.find(_, _, _, _) inside db.change { access.wait_for_turn returned _ }
+claim before standings.inspect(_, _, _, _) inside db.change { access.wait_for_turn returned _ }
 claim before corrections.current_entry(_, _, _) inside db.change { access.wait_for_turn returned _ }
 claim before corrections.find_charge(_, _) inside db.change { access.wait_for_turn returned _ }
 
@@ -51,7 +56,12 @@ claim before rules.accept(_, _, today) inside db.change {
   any shore_time.today() returned day { day == today }
 }
 
-// A landing is saved just as it was accepted, on the facts for its own harvester, section and date.
+claim before rules.assess(_, _, today, _) inside db.change {
+  any shore_time.today() returned day { day == today }
+}
+
+// A declaration is saved just as it was accepted, on the facts for its own harvester, section and
+// date.
 claim before landings.save(_, declarant, entry) inside db.change {
   any standings.find(_, harvester, section_id, day) returned found {
     harvester.id == declarant.harvester.id
@@ -65,9 +75,38 @@ claim before landings.save(_, declarant, entry) inside db.change {
 
 claim never uses access.Declarant.landings except [landings.save]
 
+// A found load is saved with the charge and the breaches that were worked out for it, on the facts
+// for its own section and date, and for the harvester that it names.
+claim before found_loads.save(_, _, found, entry, breaches) inside db.change {
+  any rules.assess(load, standing, _, is_unlicensed) returned assessed {
+    load == found.load.value
+      and load == entry.load.value
+      and assessed.charge == entry.charge.value
+      and assessed.breaches == breaches
+      and (any standings.inspect(_, _, section_id, day) returned facts {
+        section_id == load.section_id and day == load.landed_on and facts == standing
+      })
+      and if found.harvester_id is some(id) {
+        any standings.find(_, harvester, section_id, day) returned licensed {
+          harvester.id == id
+            and section_id == load.section_id
+            and day == load.landed_on
+            and is_unlicensed == (licensed is none)
+        }
+      } else {
+        not is_unlicensed
+      }
+  }
+}
+
+claim never uses access.Inspector.found_loads except [found_loads.save]
+
 // The ledger is given the same figures.
 claim before ledger.add_charge(_, landing_id, entry) inside db.change {
   any landings.save(_, _, saved) returned declared { declared.id == landing_id and saved == entry }
+    or any found_loads.save(_, _, _, saved, _) returned found {
+      found.id == landing_id and saved == entry
+    }
 }
 
 // A correction takes off the balance what it found that same landing to be charged.
@@ -96,6 +135,7 @@ fn add_routes(edit router: http.Router<access.Bearer>) {
   quotas.add_routes(edit router)
   standings.add_routes(edit router)
   landings.add_routes(edit router)
+  found_loads.add_routes(edit router)
   corrections.add_routes(edit router)
   router.health("/healthz", () => true)
 }

@@ -36,6 +36,11 @@ pub data Load is Json, Row {
 
 pub fn Load.dry_tonnes(self) -> DryWeight { dry_weight(@wet_kg, @water_fraction) }
 
+// Whether a harvester declared a landing, or an inspector found it ashore.
+pub type Source = declared | found
+pub Source is Json
+pub Source is Row
+
 // What a load counts against.
 pub data Charge is Json, Row { quota_id: Int, season_id: Int, dry_tonnes: DryWeight }
 
@@ -164,6 +169,8 @@ pub fn accept(load: Load, licensed: Standing?, today: Date) -> Charge {
 
 // A rule that a found load broke. A finding lists them in this order.
 pub type Breach = not_licensed | too_late | resting | cut_since | over_quota
+pub Breach is Json
+pub Breach is Row
 
 pub data Assessment { charge: Charge, breaches: List<Breach> }
 

@@ -95,6 +95,21 @@ pub fn post_landing(
   harvester.post("/landings", body.put("wet_kg", wet_kg).put("water_fraction", 0.5).finish())
 }
 
+// Half of this is water too.
+pub fn post_found_load(
+  inspector: TestClient,
+  harvester_id: Int?,
+  section_id: Int,
+  dry: Tonnes,
+  on: Str = "2027-03-01",
+  reason: Str = "On the pier",
+) -> Reply {
+  var body = json.object().put("reason", reason).put("section_id", section_id).put("landed_on", on)
+  if harvester_id is some(id) { body = body.put("harvester_id", id) }
+  wet_kg = Kilograms.units(dry.units * 2)
+  inspector.post("/found-loads", body.put("wet_kg", wet_kg).put("water_fraction", 0.5).finish())
+}
+
 // `findings` is the JSON members that go beside the reason.
 pub fn post_correction(inspector: TestClient, landing_id: Int, findings: Str) -> Reply {
   inspector.post(

@@ -1,12 +1,12 @@
 // The one query that tells a harvester which of their licensed sections are open, and how much
-// quota remains. A declaration is judged on the same query, so the two can't disagree.
+// quota remains. Declarations and found loads are judged on the same query, so they can't disagree.
 import json { Json }
 import sql { Row }
 import time { Date }
 import server/db { Page, Tx }
 import server/http
 import server/verbs { Verbs }
-import ./access { Harvester }
+import ./access { Harvester, Inspector }
 import ./balance { Balance }
 import ./fields { DaysToDeclare, FallowSeasons, Paging }
 import ./rules { Charge, Load, Quota, Refusal, SeasonId, Standing }
@@ -17,7 +17,7 @@ pub fn add_routes(edit router: http.Router<access.Bearer>) {
   router.read("GET /me/sections", list_own_sections)
 }
 
-pub data LicensedSection is Row {
+pub data SectionFacts is Row {
   section_id: Int,
   name: Text,
   fallow_seasons: FallowSeasons,
@@ -31,12 +31,12 @@ pub data LicensedSection is Row {
   used_tonnes: Tonnes?,
 }
 
-fn LicensedSection.quota(self) -> Quota? {
+fn SectionFacts.quota(self) -> Quota? {
   balance = Balance { cap_tonnes: try @cap_tonnes, used_tonnes: try @used_tonnes }
   Quota { id: try @quota_id, balance }
 }
 
-fn LicensedSection.standing(self) -> Standing {
+fn SectionFacts.standing(self) -> Standing {
   Standing {
     season_id: @season_id,
     declare_within_days: @declare_within_days,
@@ -51,7 +51,7 @@ fn LicensedSection.standing(self) -> Standing {
 // A day is in one season at most. Without the `limit`, Postgres expects many, and may think the
 // query so costly that it compiles it on every call. Each cut is found by `max` or `min`, which use
 // the index, where `exists` may read every charge.
-fn licensed_sections(harvester: Harvester, day: Date) -> sql.Rows<LicensedSection> {
+fn facts_of(sections: sql.Rows<access.Sections>, day: Date) -> sql.Rows<SectionFacts> {
   """
     select section.id as section_id, section.name, section.fallow_seasons, season.id as season_id,
       season.declare_within_days, quota.id as quota_id, quota.cap_tonnes, quota.used_tonnes,
@@ -61,7 +61,7 @@ fn licensed_sections(harvester: Harvester, day: Date) -> sql.Rows<LicensedSectio
         where cut.section_id = section.id and cut.season_id > season.id) as next_cut,
       coalesce(season.id = (select max(cut.season_id) from {access.cuts()} cut
         where cut.section_id = section.id and cut.season_id <= season.id), false) as is_cut_in_season
-    from {access.sections()}
+    from {sections}
     left join (
       select id, declare_within_days from {access.seasons()}
       where {day} between starts_on and ends_on limit 1
@@ -69,17 +69,29 @@ fn licensed_sections(harvester: Harvester, day: Date) -> sql.Rows<LicensedSectio
     left join {access.quota_sections()}
       on quota_section.section_id = section.id and quota_section.season_id = season.id
     left join {access.quotas()} on quota.id = quota_section.quota_id
-    where exists (
+    """
+}
+
+fn licensed_sections(harvester: Harvester, day: Date) -> sql.Rows<SectionFacts> {
+  licensed = access.sections().where("""
+    exists (
       select 1 from {harvester.licenses()}
       where license.section_id = section.id and license.revoked_at is null
         and {day} between license.valid_from and license.valid_until)
-    """
+    """)
+  facts_of(licensed, day)
 }
 
 // Returns none if the harvester has no license for the section on that day.
 pub fn find(edit tx: Tx, harvester: Harvester, section_id: Int, day: Date) -> Standing? {
   rows = licensed_sections(harvester, day).where("section_id = {section_id}")
-  tx.one<LicensedSection>("select * from {rows} licensed").map(section => section.standing())
+  tx.one<SectionFacts>("select * from {rows} licensed").map(section => section.standing())
+}
+
+// This asks for no license, so it takes an Inspector. Returns none if there's no such section.
+pub fn inspect(edit tx: Tx, _: Inspector, section_id: Int, day: Date) -> Standing? {
+  rows = facts_of(access.sections(), day).where("section_id = {section_id}")
+  tx.one<SectionFacts>("select * from {rows} facts").map(section => section.standing())
 }
 
 data SectionView {
@@ -95,7 +107,7 @@ data SectionView {
 
 SectionView is Json { writes_null = true }
 
-fn LicensedSection.view(self) -> SectionView {
+fn SectionFacts.view(self) -> SectionView {
   // It's shown as open just when it would take the smallest load, and with all that's left.
   claim result.is_open == (rules.is_rested(@standing()) and rules.has_room(@standing(), grams: 1))
   claim if @quota_id is not none and @cap_tonnes is some(cap) and @used_tonnes is some(used) {
@@ -131,7 +143,7 @@ data Day is http.Query { on: Date? }
 
 fn list_own_sections(harvester: Harvester, day: Day, paging: Paging) -> Page<SectionView> {
   rows = licensed_sections(harvester, day.on else shore_time.today())
-  page = db.page<LicensedSection>(rows, "section_id", paging.page())
+  page = db.page<SectionFacts>(rows, "section_id", paging.page())
   Page { items: page.items.map(section => section.view()), next: page.next }
 }
 
@@ -140,7 +152,7 @@ fn list_own_sections(harvester: Harvester, day: Day, paging: Paging) -> Page<Sec
 // proves that neither the list nor a declaration's answer tells more of them than rule 7 allows.
 
 pub fn cuts_show_only_as_rests(
-  section: LicensedSection,
+  section: SectionFacts,
   last_cut: SeasonId?,
   next_cut: SeasonId?,
   is_cut_in_season: Bool,
@@ -149,7 +161,7 @@ pub fn cuts_show_only_as_rests(
 ) -> Bool fails nothing {
   claim result
 
-  other = LicensedSection { ..section, last_cut, next_cut, is_cut_in_season }
+  other = SectionFacts { ..section, last_cut, next_cut, is_cut_in_season }
   if other.known_rest() != section.known_rest() { return true }
   other.view() == section.view() and other.answer(load, today) == section.answer(load, today)
 }
@@ -157,7 +169,7 @@ pub fn cuts_show_only_as_rests(
 type KnownRest = rested | resting_through(Int) | cut_since
 
 // This doesn't call rules.stet, or a mistake there would change what's allowed as well.
-fn LicensedSection.known_rest(self) -> KnownRest {
+fn SectionFacts.known_rest(self) -> KnownRest {
   season = @season_id else return :rested
   if @last_cut is some(cut) and season - cut <= @fallow_seasons {
     return :resting_through(@fallow_seasons + if @is_cut_in_season { season } else { cut })
@@ -168,6 +180,6 @@ fn LicensedSection.known_rest(self) -> KnownRest {
 
 type Answer = accepted(Charge) | refused(Refusal)
 
-fn LicensedSection.answer(self, load: Load, today: Date) -> Answer {
+fn SectionFacts.answer(self, load: Load, today: Date) -> Answer {
   :accepted(rules.accept(load, @standing(), today) catch refusal { return :refused(refusal) })
 }

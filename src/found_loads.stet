@@ -1,0 +1,74 @@
+// Inspectors record loads that they find ashore. Each is saved as a landing, with the rules that it
+// broke, and from then on counts as any other does.
+import error
+import format { Flat }
+import json { Json }
+import server/db { Tx }
+import server/http { Created }
+import server/row
+import server/verbs { Verbs }
+import ./access { Harvester, Inspector }
+import ./fields { Reason }
+import ./landings { History, Landing, Stored }
+import ./ledger { Entry }
+import ./rules { Breach, Load }
+import ./shore_time
+import ./standings
+
+pub fn add_routes(edit router: http.Router<access.Bearer>) {
+  router.change("POST /found-loads", record)
+}
+
+data FoundLoad is Json {
+  load: Flat<Load>,
+  reason: Reason,
+  harvester_id: Int?,  // It's none if nobody knows who cut it.
+}
+
+// It's the inspector's turn, so the breaches are still the right ones when this commits.
+fn record(inspector: Inspector, edit tx: Tx, found: FoundLoad) -> Created<Landing> {
+  // A load that's answered as recorded has been saved once, and charged once.
+  claim if succeeds {
+    save.calls.size == 1 and ledger.add_charge.calls.size == 1 and ledger.add_charge returned _
+  }
+
+  // Nothing here turns away a load for its breaches.
+  claim after rules.assess(_, _, _, _) returned _ { save called }
+
+  load = found.load.value
+  var is_unlicensed = false
+  if found.harvester_id is some(id) {
+    named = inspector.find_harvester(edit tx, id)
+    harvester = error.check_field("harvester_id", named, "isn't a harvester")
+    is_unlicensed = standings.find(edit tx, harvester, load.section_id, load.landed_on) is none
+  }
+
+  standing = standings.inspect(edit tx, inspector, load.section_id, load.landed_on)
+  assessed = rules.assess(load, standing, shore_time.today(), is_unlicensed) catch refusal {
+    fail refusal.as_error()
+  }
+
+  entry = Entry { load: Flat(load), charge: Flat(assessed.charge) }
+  stored = save(edit tx, inspector, found, entry, assessed.breaches)
+  ledger.add_charge(edit tx, stored.id, entry)
+  Created(stored.view(History {}, shows_finding: true))
+}
+
+fn save(
+  edit tx: Tx,
+  inspector: Inspector,
+  found: FoundLoad,
+  entry: Entry,
+  breaches: List<Breach>,
+) -> Stored {
+  (load, charge) = (entry.load.value, entry.charge.value)
+  row.required(tx.execute_one<Stored>("""
+    insert into {inspector.found_loads()}
+      (source, harvester_id, inspector_id, reason, breaches,
+        section_id, landed_on, wet_kg, water_fraction, season_id, quota_id, dry_tonnes)
+    values ('found', {found.harvester_id}, {inspector.id}, {found.reason}, {breaches}::text[],
+      {load.section_id}, {load.landed_on}, {load.wet_kg}, {load.water_fraction},
+      {charge.season_id}, {charge.quota_id}, {charge.dry_tonnes})
+    returning *
+    """))
+}

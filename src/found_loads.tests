@@ -1,0 +1,154 @@
+// Today is 2027-03-01.
+import keys
+import server/scenarios { Reply, TestClient }
+import ./scene { Person, add_person, post_correction }
+import ./weights { Kilograms, Tonnes }
+
+with scenarios
+with keys.Keys, KeyChecks = scene.server_keys()
+
+const north = 1
+const south = 2
+const ann_id = 2
+
+// Season 1 ended on 2026-08-31, and season 2 holds today. Both have 7 days to declare, and a quota
+// of 1 tonne for North and South, which each rest for a season. Ann is licensed for both, and Bo
+// for neither.
+data Bay { ann: TestClient, bo: Person, max: Person, ida: Person }
+
+fn with_bay(then: fn(Bay)) {
+  scene.with_server(() => {
+    (ann, bo) = (add_person("ann", :harvester), add_person("bo", :harvester))
+    (max, ida) = (add_person("max", :manager), add_person("ida", :inspector))
+    for name in ["North", "South"] {
+      section_id = scene.new_section(max.client, name, fallow_seasons: 1)
+      expect scene.post_license(max.client, ann.id, section_id).int_at("harvester_id") == ann_id
+    }
+
+    for (starts_on, ends_on) in [("2026-01-01", "2026-08-31"), ("2026-09-01", "2027-08-31")] {
+      season_id = scene.post_season(max.client, starts_on, ends_on).int_at("id")
+      _ = scene.post_quota(max.client, season_id, [north, south], 1)
+    }
+
+    then(Bay { ann: ann.client, bo, max, ida })
+  })
+}
+
+// The usual load is 0.2 tonnes dry.
+data Haul {
+  harvester_id: Int? = ann_id,
+  section_id: Int = north,
+  on: Text = "2027-03-01",
+  wet_kg: Kilograms = 1000,
+  reason: Text = "On the pier",
+}
+
+fn Haul.body(self, source: rules.Source) -> Text {
+  var body = json.object().put("section_id", @section_id).put("landed_on", @on)
+  if source == :found {
+    body = body.put("reason", @reason)
+    if @harvester_id is some(id) { body = body.put("harvester_id", id) }
+  }
+
+  body.put("wet_kg", @wet_kg).put("water_fraction", 0.8).finish()
+}
+
+fn Bay.declare(self, haul: Haul = Haul {}) -> Reply { @ann.post("/landings", haul.body(:declared)) }
+
+fn Bay.record(self, haul: Haul = Haul {}) -> Reply { record_as(@ida.client, haul) }
+
+fn record_as(client: TestClient, haul: Haul = Haul {}) -> Reply {
+  client.post("/found-loads", haul.body(:found))
+}
+
+fn Bay.used(self, quota_id: Int = 2) -> Tonnes {
+  json.decode<Tonnes>(@ann.get("/quotas/{quota_id}").json_at("used_tonnes"))
+}
+
+fn breaches_of(recorded: Reply) -> Text {
+  expect recorded.status() == 201 and recorded.text_at("source") == "found"
+  recorded.json_at("finding.breaches")
+}
+
+fn refusal_of(reply: Reply) -> Text { "{reply.status()} {reply.text_at("code")}" }
+
+test "a refused load that's found is charged past the cap, and keeps its finding when corrected" {
+  with_bay(bay => {
+    max = bay.max.client
+    declared = bay.declare(Haul { wet_kg: 4000 })
+    expect declared.text_at("source") == "declared" and declared.json_at("finding") == "null"
+    expect max.get("/landings/1").body == declared.body
+
+    haul = Haul { section_id: south, wet_kg: 2000 }
+    expect refusal_of(bay.declare(haul)) == "409 over_quota"
+    found = bay.record(haul)
+    expect breaches_of(found) == `["over_quota"]`
+    expect found.int_at("finding.inspector_id") == bay.ida.id
+    expect found.text_at("finding.reason") == "On the pier"
+    expect bay.used() == 1.2 and max.get("/quotas/2").json_at("is_overdrawn") == "true"
+    for at in 0..2 {
+      expect bay.ann.get("/me/sections").text_at("items.{at}.closed_because") == "quota_spent"
+    }
+
+    expect max.get("/landings/2").body == found.body
+    expect bay.ann.get("/landings/2").body == found.body.replace(found.json_at("finding"), "null")
+    expect bay.bo.client.get("/landings/2").status() == 404
+
+    expect post_correction(bay.ida.client, 2, `"wet_kg":1000`).json_at("overdraws") == "false"
+    expect bay.used() == 1 and max.get("/quotas/2").json_at("is_overdrawn") == "false"
+    expect max.get("/landings/2").json_at("original.wet_kg") == "2000.000"
+    expect max.get("/landings/2").json_at("finding") == found.json_at("finding")
+  })
+}
+
+test "a found load starts a rest until it's voided, and keeps its season" {
+  with_bay(bay => {
+    expect breaches_of(bay.record(Haul { on: "2026-08-31" })) == `["too_late"]`
+    shown = bay.ann.get("/me/sections")
+    expect shown.int_at("items.0.rests_through_season_id") == 2
+    expect shown.json_at("items.1.is_open") == "true"
+    expect refusal_of(bay.declare()) == "409 resting"
+    expect bay.max.client.patch("/seasons/1", `{"ends_on":"2026-08-30"}`).status() == 409
+
+    expect post_correction(bay.ida.client, 1, `"wet_kg":0`).status() == 201
+    expect bay.ann.get("/me/sections").json_at("items.0.is_open") == "true"
+  })
+}
+
+test "a found load lists every breach, and only the harvester that it names sees it" {
+  with_bay(bay => {
+    declared = bay.declare()
+    expect breaches_of(bay.record(Haul { harvester_id: bay.bo.id, on: "2026-08-31", wet_kg: 6000 }))
+      == `["not_licensed","too_late","cut_since","over_quota"]`
+    expect bay.ann.get("/landings/1").body == declared.body
+
+    unclaimed = bay.record(Haul { harvester_id: none, wet_kg: 4000 })
+    expect breaches_of(unclaimed) == `["resting"]` and unclaimed.json_at("harvester_id") == "null"
+    expect bay.used(quota_id: 1) == 1.2 and bay.used(quota_id: 2) == 1
+
+    readers = [bay.ann, bay.bo.client, bay.max.client, scene.admin()]
+    expect readers.map(reader => reader.get("/landings").int_at("items.size")) == [1, 1, 3, 0]
+  })
+}
+
+test "only an inspector's sound record is saved, and only once for each key" {
+  with_bay(bay => {
+    for other in [bay.ann, bay.max.client, scene.admin()] {
+      expect refusal_of(record_as(other)) == "403 wrong_role"
+    }
+
+    expect bay.record(Haul { reason: " " }).status() == 400
+    expect bay.record(Haul { reason: "x".repeat(2001) }).status() == 400
+    expect bay.record(Haul { harvester_id: 999 }).status() == 400
+    expect bay.record(Haul { harvester_id: bay.max.id }).status() == 400
+    expect refusal_of(bay.record(Haul { wet_kg: 0 })) == "400 empty_load"
+    expect refusal_of(bay.record(Haul { on: "2027-03-02" })) == "400 future_date"
+    expect refusal_of(bay.record(Haul { on: "2025-06-01" })) == "409 no_quota"
+    expect refusal_of(bay.record(Haul { section_id: 999 })) == "409 no_quota"
+
+    retrying = bay.ida.client.with_header("idempotency-key", "load 1")
+    (first, again) = (record_as(retrying), record_as(retrying))
+    expect first.status() == 201 and again.status() == 201 and again.body == first.body
+    expect bay.used() == 0.2
+  })
+}
