@@ -5,6 +5,7 @@ import error
 import json { Json }
 import keys
 import sql { Row }
+import time { Date }
 import server/auth
 import server/db { Tx }
 import server/http { SignedIn }
@@ -326,6 +327,10 @@ pub fn Inspector.found_loads(self) -> sql.Writable<Landings, sql.Everyone> {
 
 pub fn Inspector.landings(self) -> sql.Rows<Landings> { Landings.rows().read_only() }
 
+pub fn Harvester.landings(self) -> sql.Rows<Landings> {
+  Landings.rows().read_only().where("harvester_id = {@id}")
+}
+
 pub fn visible_landings(user: User) -> sql.Rows<Landings> {
   all = Landings.rows().read_only()
   if user.is_official() { all } else { all.where("harvester_id = {user.id}") }
@@ -344,9 +349,17 @@ Charges is tables.Shared {
   fixed = ["landing_id"]
 }
 
-// This goes by the latest correction, if there is one.
+// These go by the latest correction, if there is one.
 pub fn is_charged_to(quota_id: Int) -> sql.Where<Landings> {
   "id in (select charge.landing_id from {Charges.rows()} where charge.quota_id = {quota_id})"
+}
+
+pub fn is_cut_at(section_id: Int, day: Date) -> sql.Where<Landings> {
+  """
+    id in (
+      select charge.landing_id from {Charges.rows()}
+      where charge.section_id = {section_id} and charge.landed_on = {day} and charge.dry_tonnes > 0)
+    """
 }
 
 pub data Cut is Row { section_id: Int, season_id: Int }

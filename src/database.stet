@@ -378,5 +378,31 @@ pub Migrations is db.Schema {
     db_rules.drop("landing_is_licensed"),
     db_rules.drop("landing_fits_quota"),
     db_rules.drop("landing_keeps_rest"),
+    db.step(
+      "add_landing_another_load",
+      "alter table landing add column another_load boolean not null default false",
+    ),
+    db.step(
+      "index_charges_by_day",
+      "create index concurrently if not exists charge_by_day on charge (landed_on, section_id)",
+    ),
+    db.step(
+      "index_found_loads",
+      """
+        create index concurrently if not exists found_load_by_harvester on landing (harvester_id, id)
+        where source = 'found'
+        """,
+    ),
+    db_rules.on_insert(
+      "landing_is_not_counted_twice",
+      "landing",
+      """
+        new.another_load or not exists (
+          select 1 from landing other join charge on charge.landing_id = other.id
+          where other.harvester_id = new.harvester_id and other.id <> new.id
+            and charge.section_id = new.section_id and charge.landed_on = new.landed_on
+            and charge.dry_tonnes > 0 and (new.source = 'found' or other.source = 'found'))
+        """,
+    ),
   ]
 }

@@ -124,6 +124,24 @@ test "the database gives a declaration no way round its rules, by a finding or a
   })
 }
 
+test "the database refuses a match between a found load and any other landing" {
+  with_shore(shore => {
+    (ann, bo, ivo) = (shore.ann.id, shore.bo.id, add_person("ivo", :inspector).id)
+    _ = scene.post_found_load(shore.ida, ann, shore.skerry, 1, "2026-01-01")
+    _ = post_landing(shore.bo.client, shore.skerry, 1, "2026-01-01")
+
+    for repeat in [
+      land(ann, shore.skerry, 2, 1),
+      record(ann, ivo, some([])),
+      record(bo, ivo, some([])),
+    ] {
+      expect outcome(repeat).contains("landing_is_not_counted_twice")
+    }
+
+    expect outcome(land(bo, shore.skerry, 2, 1)) == "saved"
+  })
+}
+
 // What the server would write for a correction of landing 1, if it checked nothing.
 fn correct(
   section_id: Int,

@@ -11,6 +11,7 @@ import ./access { Harvester, Inspector }
 import ./fields { Reason }
 import ./landings { History, Landing, Stored }
 import ./ledger { Entry }
+import ./matches
 import ./rules { Breach, Load }
 import ./shore_time
 import ./standings
@@ -23,6 +24,7 @@ data FoundLoad is Json {
   load: Flat<Load>,
   reason: Reason,
   harvester_id: Int?,  // It's none if nobody knows who cut it.
+  another_load: Bool = false,
 }
 
 // It's the inspector's turn, so the breaches are still the right ones when this commits.
@@ -33,18 +35,30 @@ fn record(inspector: Inspector, edit tx: Tx, found: FoundLoad) -> Created<Landin
   }
 
   // Nothing here turns away a load for its breaches.
-  claim after rules.assess(_, _, _, _) returned _ { save called }
+  claim after rules.assess(_, _, _, _, _) returned _ { save called }
+
+  // It's taken for a repeat just when it matches a landing, and isn't said to be another load.
+  claim before rules.assess(_, _, _, _, is_repeat) {
+    is_repeat == (not found.another_load and matches.any_landing returned true)
+  }
 
   load = found.load.value
-  var is_unlicensed = false
+  var is_unlicensed = false, is_repeat = false
   if found.harvester_id is some(id) {
     named = inspector.find_harvester(edit tx, id)
     harvester = error.check_field("harvester_id", named, "isn't a harvester")
     is_unlicensed = standings.find(edit tx, harvester, load.section_id, load.landed_on) is none
+    is_repeat = not found.another_load and matches.any_landing(edit tx, harvester, load)
   }
 
   standing = standings.inspect(edit tx, inspector, load.section_id, load.landed_on)
-  assessed = rules.assess(load, standing, shore_time.today(), is_unlicensed) catch refusal {
+  assessed = rules.assess(
+    load,
+    standing,
+    shore_time.today(),
+    is_unlicensed,
+    is_repeat,
+  ) catch refusal {
     fail refusal.as_error()
   }
 
@@ -64,9 +78,10 @@ fn save(
   (load, charge) = (entry.load.value, entry.charge.value)
   row.required(tx.execute_one<Stored>("""
     insert into {inspector.found_loads()}
-      (source, harvester_id, inspector_id, reason, breaches,
+      (source, harvester_id, another_load, inspector_id, reason, breaches,
         section_id, landed_on, wet_kg, water_fraction, season_id, quota_id, dry_tonnes)
-    values ('found', {found.harvester_id}, {inspector.id}, {found.reason}, {breaches}::text[],
+    values ('found', {found.harvester_id}, {found.another_load},
+      {inspector.id}, {found.reason}, {breaches}::text[],
       {load.section_id}, {load.landed_on}, {load.wet_kg}, {load.water_fraction},
       {charge.season_id}, {charge.quota_id}, {charge.dry_tonnes})
     returning *

@@ -1,5 +1,6 @@
 // Today is 2027-03-01.
 import keys
+import tasks
 import server/scenarios { Reply, TestClient }
 import ./scene { Person, add_person, post_correction }
 import ./weights { Kilograms, Tonnes }
@@ -41,10 +42,12 @@ data Haul {
   on: Text = "2027-03-01",
   wet_kg: Kilograms = 1000,
   reason: Text = "On the pier",
+  another_load: Bool = false,
 }
 
 fn Haul.body(self, source: rules.Source) -> Text {
   var body = json.object().put("section_id", @section_id).put("landed_on", @on)
+  if @another_load { body = body.put("another_load", true) }
   if source == :found {
     body = body.put("reason", @reason)
     if @harvester_id is some(id) { body = body.put("harvester_id", id) }
@@ -150,5 +153,72 @@ test "only an inspector's sound record is saved, and only once for each key" {
     (first, again) = (record_as(retrying), record_as(retrying))
     expect first.status() == 201 and again.status() == 201 and again.body == first.body
     expect bay.used() == 0.2
+  })
+}
+
+test "a load isn't counted twice, unless it's said to be another" {
+  with_bay(bay => {
+    ivo = add_person("ivo", :inspector).client
+    expect breaches_of(bay.record()) == "[]"
+    expect refusal_of(bay.declare(Haul { wet_kg: 900 })) == "409 already_recorded"
+    expect refusal_of(record_as(ivo, Haul { wet_kg: 1100 })) == "409 already_recorded"
+
+    expect bay.declare(Haul { wet_kg: 900, another_load: true }).status() == 201
+    expect bay.declare(Haul { section_id: south }).status() == 201
+    expect bay.used() == 0.58
+    expect refusal_of(bay.declare(Haul { wet_kg: 5000, another_load: true })) == "409 over_quota"
+
+    expect post_correction(ivo, 1, `"wet_kg":0`).status() == 201
+    expect bay.declare().status() == 201
+    expect refusal_of(bay.record()) == "409 already_recorded"
+    expect bay.record(Haul { another_load: true }).status() == 201
+    expect bay.used() == 0.78
+  })
+}
+
+test "a found load matches by its corrected figures, and no correction is refused for a match" {
+  with_bay(bay => {
+    _ = bay.record()
+    _ = post_correction(bay.ida.client, 1, `"section_id":2,"landed_on":"2027-02-27"`)
+    expect bay.declare().status() == 201
+    expect refusal_of(bay.declare(Haul { section_id: south, on: "2027-02-27" }))
+      == "409 already_recorded"
+
+    moved_back = post_correction(bay.ida.client, 1, `"section_id":1,"landed_on":"2027-03-01"`)
+    expect moved_back.status() == 201 and bay.used() == 0.4
+  })
+}
+
+test "a found load and a match for it that arrive together are counted once" {
+  set_time_limit(5m)
+  rival = each(rules.Source.all)
+  with_bay(bay => {
+    replies = simulate(only: [], () => {
+      tasks.map_index(2, i => if i == 0 and rival == :declared {
+        bay.declare()
+      } else {
+        bay.record()
+      })
+    })
+
+    refused = replies.filter(reply => reply.status() != 201)
+    expect refused.map(reply => refusal_of(reply)) == ["409 already_recorded"]
+    expect bay.used() == 0.2
+
+    // One that has no harvester matches nothing.
+    for _ in 0..2 {
+      expect bay.record(Haul { harvester_id: none }).status() == 201
+    }
+
+    expect bay.used() == 0.6
+  })
+}
+
+test "a declaration can't pass itself off as a found load" {
+  with_bay(bay => {
+    for member in [`"source":"found"`, `"harvester_id":3`, `"reason":"Mine"`, `"another_load":1`] {
+      body = Haul {}.body(:declared).replace("}", ",{member}}")
+      expect bay.ann.post("/landings", body).status() == 400
+    }
   })
 }

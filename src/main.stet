@@ -20,6 +20,7 @@
 //     reads each landing's that way. A landing's own reply holds only landings.LatestCorrections.
 // 11. Found loads: only an Inspector can write one, and rules.assess lists its breaches, under
 //     found_load_is_by_inspector, found_load_lists_its_breaches and landing_is_final.
+// 12. Matches: matches.stet, while writers take turns, and landing_is_not_counted_twice.
 
 import cores
 import keys
@@ -36,6 +37,7 @@ import ./found_loads
 import ./landings
 import ./ledger
 import ./licenses
+import ./matches
 import ./quotas
 import ./rules
 import ./seasons
@@ -48,26 +50,27 @@ import ./standings
 // The facts for a landing or a correction are read only once it's that writer's turn.
 claim before standings.find(_, _, _, _) inside db.change { access.wait_for_turn returned _ }
 claim before standings.inspect(_, _, _, _) inside db.change { access.wait_for_turn returned _ }
+claim before matches.any_among(_, _, _) inside db.change { access.wait_for_turn returned _ }
 claim before corrections.current_entry(_, _, _) inside db.change { access.wait_for_turn returned _ }
 claim before corrections.find_charge(_, _) inside db.change { access.wait_for_turn returned _ }
 
 // A deadline goes by the date on the shore, as it was read in that same transaction.
-claim before rules.accept(_, _, today) inside db.change {
+claim before rules.accept(_, _, today, _) inside db.change {
   any shore_time.today() returned day { day == today }
 }
 
-claim before rules.assess(_, _, today, _) inside db.change {
+claim before rules.assess(_, _, today, _, _) inside db.change {
   any shore_time.today() returned day { day == today }
 }
 
 // A declaration is saved just as it was accepted, on the facts for its own harvester, section and
 // date.
-claim before landings.save(_, declarant, entry) inside db.change {
+claim before landings.save(_, declarant, entry, _) inside db.change {
   any standings.find(_, harvester, section_id, day) returned found {
     harvester.id == declarant.harvester.id
       and section_id == entry.load.value.section_id
       and day == entry.load.value.landed_on
-      and any rules.accept(load, standing, _) returned charge {
+      and any rules.accept(load, standing, _, _) returned charge {
         load == entry.load.value and standing == found and charge == entry.charge.value
       }
   }
@@ -78,7 +81,7 @@ claim never uses access.Declarant.landings except [landings.save]
 // A found load is saved with the charge and the breaches that were worked out for it, on the facts
 // for its own section and date, and for the harvester that it names.
 claim before found_loads.save(_, _, found, entry, breaches) inside db.change {
-  any rules.assess(load, standing, _, is_unlicensed) returned assessed {
+  any rules.assess(load, standing, _, is_unlicensed, _) returned assessed {
     load == found.load.value
       and load == entry.load.value
       and assessed.charge == entry.charge.value
@@ -101,9 +104,26 @@ claim before found_loads.save(_, _, found, entry, breaches) inside db.change {
 
 claim never uses access.Inspector.found_loads except [found_loads.save]
 
-// The ledger is given the same figures.
+// Unless it's said to be another, a harvester's load is saved only once it was seen to match none.
+claim before landings.save(_, declarant, entry, another_load) inside db.change {
+  another_load or any matches.any_found_load(_, harvester, load) returned has_match {
+    harvester.id == declarant.harvester.id and load == entry.load.value and not has_match
+  }
+}
+
+claim before found_loads.save(_, _, found, entry, _) inside db.change {
+  if found.harvester_id is some(id) and not found.another_load {
+    any matches.any_landing(_, harvester, load) returned has_match {
+      harvester.id == id and load == entry.load.value and not has_match
+    }
+  }
+}
+
+// The ledger is given the figures that were saved.
 claim before ledger.add_charge(_, landing_id, entry) inside db.change {
-  any landings.save(_, _, saved) returned declared { declared.id == landing_id and saved == entry }
+  any landings.save(_, _, saved, _) returned declared {
+    declared.id == landing_id and saved == entry
+  }
     or any found_loads.save(_, _, _, saved, _) returned found {
       found.id == landing_id and saved == entry
     }

@@ -9,17 +9,18 @@ import ./fields { DaysToDeclare, FallowSeasons }
 import ./weights { DryWeight, WaterFraction, WetWeight, dry_weight }
 
 // If several apply, the first is given.
-pub table Refusal | status: u16 | reason: error.Sentence {
-  empty_load      | 400         | "A landing has to weigh something."
-  future_date     | 400         | "A landing can't be dated after today."
-  not_licensed    | 403         | "You have no license for that section on that date."
-  out_of_season   | 409         | "That date isn't in a season."
-  too_late        | 409         | "The deadline for declaring a load of that date has passed."
-  resting         | 409         | "That section is resting in that season."
-  cut_since       | 409         | "That section has been cut since, in a season that this would make a rest."
-  no_quota        | 409         | "That section has no quota in that season."
-  quota_spent     | 409         | "Nothing is left of that section's quota."
-  over_quota      | 409         | "That's more than is left of that section's quota."
+pub table Refusal  | status: u16 | reason: error.Sentence {
+  empty_load       | 400         | "A landing has to weigh something."
+  future_date      | 400         | "A landing can't be dated after today."
+  not_licensed     | 403         | "You have no license for that section on that date."
+  out_of_season    | 409         | "That date isn't in a season."
+  too_late         | 409         | "The deadline for declaring a load of that date has passed."
+  already_recorded | 409         | "A load of that harvester, section and date is already recorded."
+  resting          | 409         | "That section is resting in that season."
+  cut_since        | 409         | "That section has been cut since, in a season that this would make a rest."
+  no_quota         | 409         | "That section has no quota in that season."
+  quota_spent      | 409         | "Nothing is left of that section's quota."
+  over_quota       | 409         | "That's more than is left of that section's quota."
 }
 
 pub Refusal is Json
@@ -111,13 +112,14 @@ pub fn Standing.closure(self) -> Refusal? {
 }
 
 // `licensed` is the section's standing on the load's date, or none if the harvester has no license
-// for it then.
-pub fn accept(load: Load, licensed: Standing?, today: Date) -> Charge {
+// for it then. `is_repeat` says that it matches a found load, and isn't said to be another.
+pub fn accept(load: Load, licensed: Standing?, today: Date, is_repeat: Bool) -> Charge {
   claim succeeds
     == (load.wet_kg > 0
       and load.landed_on <= today
       and licensed is some(standing)
       and not is_past_deadline(standing, load, today)
+      and not is_repeat
       and is_rested(standing)
       and has_room(standing, dry_weight(load.wet_kg, load.water_fraction).units))
 
@@ -128,6 +130,15 @@ pub fn accept(load: Load, licensed: Standing?, today: Date) -> Charge {
       and licensed is some(standing)
       and standing.season_id is not none
       and is_past_deadline(standing, load, today))
+
+  // The same goes for a repeat that's in time.
+  claim (fails :already_recorded)
+    == (load.wet_kg > 0
+      and load.landed_on <= today
+      and licensed is some(standing)
+      and standing.season_id is not none
+      and not is_past_deadline(standing, load, today)
+      and is_repeat)
 
   // No date reaches further back than its season allows, and a load of today's is never late.
   claim if succeeds {
@@ -157,9 +168,11 @@ pub fn accept(load: Load, licensed: Standing?, today: Date) -> Charge {
   if load.wet_kg == 0 { fail Refusal.empty_load }
   if load.landed_on > today { fail Refusal.future_date }
   standing = licensed else fail Refusal.not_licensed
+  if standing.season_id is none { fail Refusal.out_of_season }
 
-  // Being late doesn't close a section, so this is no part of `opening`.
+  // Neither of these closes a section, so they're no part of `opening`.
   if standing.is_too_late(load, today) { fail Refusal.too_late }
+  if is_repeat { fail Refusal.already_recorded }
 
   (season_id, quota) = standing.opening()
   dry_tonnes = load.dry_tonnes()
@@ -176,7 +189,14 @@ pub data Assessment { charge: Charge, breaches: List<Breach> }
 
 // A found load has been cut whatever the rules say, so what would refuse a declaration is only
 // listed. `section` is the standing on the load's date, or none if there's no such section.
-pub fn assess(load: Load, section: Standing?, today: Date, is_unlicensed: Bool) -> Assessment {
+// `is_repeat` says that it matches a landing, and isn't said to be another load.
+pub fn assess(
+  load: Load,
+  section: Standing?,
+  today: Date,
+  is_unlicensed: Bool,
+  is_repeat: Bool,
+) -> Assessment {
   // No license, deadline, rest or cap refuses it.
   claim if load.wet_kg == 0 {
     fails :empty_load
@@ -184,6 +204,8 @@ pub fn assess(load: Load, section: Standing?, today: Date, is_unlicensed: Bool) 
     fails :future_date
   } else if not has_quota(section) {
     fails :no_quota
+  } else if is_repeat {
+    fails :already_recorded
   } else {
     succeeds
   }
@@ -216,8 +238,9 @@ pub fn assess(load: Load, section: Standing?, today: Date, is_unlicensed: Bool) 
   standing = section else fail Refusal.no_quota
   season_id = standing.season_id else fail Refusal.no_quota
   quota = standing.quota else fail Refusal.no_quota
-  dry_tonnes = load.dry_tonnes()
+  if is_repeat { fail Refusal.already_recorded }
 
+  dry_tonnes = load.dry_tonnes()
   var breaches: List<Breach> = []
   if is_unlicensed { breaches.push(:not_licensed) }
   if standing.is_too_late(load, today) { breaches.push(:too_late) }
@@ -238,8 +261,11 @@ pub fn is_clean_just_when_declarable(
   claim result
 
   licensed = if is_unlicensed { none } else { some(standing) }
-  declared = some(accept(load, licensed, today)) catch _ { none }
-  found = assess(load, standing, today, is_unlicensed) catch _ { return declared is none }
+  declared = some(accept(load, licensed, today, is_repeat: false)) catch _ { none }
+  found = assess(load, standing, today, is_unlicensed, is_repeat: false) catch _ {
+    return declared is none
+  }
+
   declared == if found.breaches.is_empty() { some(found.charge) } else { none }
 }
 

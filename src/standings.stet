@@ -158,12 +158,14 @@ pub fn cuts_show_only_as_rests(
   is_cut_in_season: Bool,
   load: Load,
   today: Date,
+  is_repeat: Bool,
 ) -> Bool fails nothing {
   claim result
 
   other = SectionFacts { ..section, last_cut, next_cut, is_cut_in_season }
   if other.known_rest() != section.known_rest() { return true }
-  other.view() == section.view() and other.answer(load, today) == section.answer(load, today)
+  other.view() == section.view()
+    and other.answer(load, today, is_repeat) == section.answer(load, today, is_repeat)
 }
 
 type KnownRest = rested | resting_through(Int) | cut_since
@@ -180,6 +182,8 @@ fn SectionFacts.known_rest(self) -> KnownRest {
 
 type Answer = accepted(Charge) | refused(Refusal)
 
-fn SectionFacts.answer(self, load: Load, today: Date) -> Answer {
-  :accepted(rules.accept(load, @standing(), today) catch refusal { return :refused(refusal) })
+fn SectionFacts.answer(self, load: Load, today: Date, is_repeat: Bool) -> Answer {
+  :accepted(rules.accept(load, @standing(), today, is_repeat) catch refusal {
+    return :refused(refusal)
+  })
 }
