@@ -354,6 +354,15 @@ pub fn is_charged_to(quota_id: Int) -> sql.Where<Landings> {
   "id in (select charge.landing_id from {Charges.rows()} where charge.quota_id = {quota_id})"
 }
 
+// Both dates are included, and so are voided landings.
+pub fn is_landed_within(section_id: Int?, from: Date?, to: Date?) -> sql.Where<Landings> {
+  var charges = Charges.rows().read_only()
+  if section_id is some(id) { charges = charges.where("section_id = {id}") }
+  if from is some(day) { charges = charges.where("landed_on >= {day}") }
+  if to is some(day) { charges = charges.where("landed_on <= {day}") }
+  "id in (select charge.landing_id from {charges})"
+}
+
 pub fn is_cut_at(section_id: Int, day: Date) -> sql.Where<Landings> {
   """
     id in (

@@ -4,6 +4,7 @@ import error
 import format { Flat }
 import json { Json }
 import sql { Row }
+import time { Date }
 import server/db { Page, Tx }
 import server/http { Created }
 import server/row
@@ -129,12 +130,23 @@ fn show_landing(user: User, edit tx: Tx, id: Int) -> Landing {
   stored.view(history_of(id, latest_corrections(edit tx, user, [id])), user.may_see_findings())
 }
 
-data Filter is http.Query { harvester_id: Int?, quota_id: Int? }
+data Filter is http.Query {
+  harvester_id: Int?,
+  quota_id: Int?,
+  source: Source?,
+  section_id: Int?,
+  from: Date?,
+  to: Date?,
+}
 
 fn list_landings(user: User, edit tx: Tx, filter: Filter, paging: Paging) -> Page<Landing> {
   var rows = access.visible_landings(user)
   if filter.harvester_id is some(id) { rows = rows.where("harvester_id = {id}") }
   if filter.quota_id is some(id) { rows = rows.where(access.is_charged_to(id)) }
+  if filter.source is some(source) { rows = rows.where("source = {source}") }
+  if filter.section_id is not none or filter.from is not none or filter.to is not none {
+    rows = rows.where(access.is_landed_within(filter.section_id, filter.from, filter.to))
+  }
 
   page = tx.page<Stored>(rows, "id", paging.page())
   found = latest_corrections(edit tx, user, page.items.map(stored => stored.id))
