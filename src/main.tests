@@ -74,7 +74,8 @@ fn Days.has(self, day: Day) -> Bool { @first <= day <= @last }
 
 // A `u8` picks a row, counting round those that there are.
 type Step =
-  | land(harvester: Harvester, haul: Haul)
+  | land(harvester: Harvester, haul: Haul, is_another: Bool)
+  | find(harvester: Harvester?, haul: Haul, is_another: Bool)
   | correct(landing: u8, figures: Figures, found: Haul)
   | set_cap(quota: u8, grams: Few)
   | set_fallow(section: Section, seasons: Few)
@@ -89,11 +90,16 @@ data Quota { season: Int, sections: List<Int>, cap_grams: Int = 8 }
 data License { harvester: Harvester, section: Section, days: Days, is_revoked: Bool = false }
 
 data Landing {
-  harvester: Harvester,
+  harvester: Harvester?,
+  breaches: List<Text>? = none,  // Only a found load has them.
   original: Haul,
   current: Haul,
   flags: List<Bool> = [],
   corrections: List<Text> = [],  // Each as it was sent back to the inspector.
+}
+
+fn Landing.source(self) -> Text {
+  if @breaches is none { "declared" } else { "found" }
 }
 
 data People { max: TestClient, ida: TestClient, harvesters: List<Person> }
@@ -168,12 +174,25 @@ fn Model.why_closed(self, section: Section, day: Day) -> Text? {
   none
 }
 
-fn Model.why_refused(self, harvester: Harvester, haul: Haul) -> Text? {
+fn Model.matching(self, harvester: Harvester?, haul: Haul) -> List<Landing> {
+  @landings.filter(landing => {
+    (landing.harvester, landing.current.section, landing.current.day)
+        == (harvester, haul.section, haul.day)
+      and landing.harvester is not none
+      and landing.current.wet_grams > 0
+  })
+}
+
+fn Model.why_refused(self, harvester: Harvester, haul: Haul, is_another: Bool) -> Text? {
   if haul.wet_grams == 0 { return "empty_load" }
   if haul.day > today { return "future_date" }
   if not @is_licensed(harvester, haul.section, haul.day) { return "not_licensed" }
   season = @season_on(haul.day) else return "out_of_season"
   if today - haul.day > @within_days[season] { return "too_late" }
+  if not is_another and @matching(harvester, haul).any(landing => landing.source() == "found") {
+    return "already_recorded"
+  }
+
   if @why_closed(haul.section, haul.day) is some(code) { return code }
   if @quota_for(haul.section, haul.day) is some(quota) and haul.dry_grams() > @left(quota) {
     return "over_quota"
@@ -184,16 +203,47 @@ fn Model.why_refused(self, harvester: Harvester, haul: Haul) -> Text? {
 
 // ## Steps, each taken on both
 
-fn Model.land(edit self, harvester: Harvester, haul: Haul) {
+fn Haul.request_members(self, is_another: Bool) -> Text {
+  @json_members(:all_four) + if is_another { `,"another_load":true` } else { "" }
+}
+
+fn Model.land(edit self, harvester: Harvester, haul: Haul, is_another: Bool = false) {
   reply =
-    @people.harvesters[harvester].client.post("/landings", "\{{haul.json_members(:all_four)}}")
-  if @why_refused(harvester, haul) is some(code) {
+    @people.harvesters[harvester].client.post("/landings", "\{{haul.request_members(is_another)}}")
+  if @why_refused(harvester, haul, is_another) is some(code) {
     expect_refusal(reply, code)
     return
   }
 
   @landings.push(Landing { harvester, original: haul, current: haul })
   expect reply.status() == 201 and reply.json_at("original.dry_tonnes") == tonnes(haul.dry_grams())
+}
+
+fn Model.find(edit self, harvester: Harvester?, haul: Haul, is_another: Bool = false) {
+  var members = haul.request_members(is_another) + `,"reason":"On the pier"`
+  if harvester is some(at) { members.add(",\"harvester_id\":{@people.harvesters[at].id}") }
+  reply = @people.ida.post("/found-loads", "\{{members}}")
+
+  if haul.wet_grams == 0 { return expect_refusal(reply, "empty_load") }
+  if haul.day > today { return expect_refusal(reply, "future_date") }
+  quota = @quota_for(haul.section, haul.day) else return expect_refusal(reply, "no_quota")
+  if not is_another and not @matching(harvester, haul).is_empty() {
+    return expect_refusal(reply, "already_recorded")
+  }
+
+  (section, season) = (haul.section, @quotas[quota].season)
+  var breaches: List<Text> = []
+  if harvester is some(at) and not @is_licensed(at, section, haul.day) {
+    breaches.push("not_licensed")
+  }
+
+  if today - haul.day > @within_days[season] { breaches.push("too_late") }
+  if @is_resting(section, @cuts(section), season) { breaches.push("resting") }
+  if @cuts(section).any(cut => 1 <= cut - season <= @fallow[section]) { breaches.push("cut_since") }
+  if @left(quota) - haul.dry_grams() < 0 { breaches.push("over_quota") }
+
+  expect reply.status() == 201 and reply.json_at("finding.breaches") == json.encode(breaches)
+  @landings.push(Landing { harvester, breaches, original: haul, current: haul })
 }
 
 fn expect_refusal(reply: Reply, code: Str) {
@@ -263,7 +313,8 @@ fn Model.set_deadline(edit self, at: Int, within_days: Int) {
 
 fn Model.take_step(edit self, step: Step) {
   match step {
-    :land(harvester, haul) => @land(harvester, haul)
+    :land(harvester, haul, is_another) => @land(harvester, haul, is_another)
+    :find(harvester, haul, is_another) => @find(harvester, haul, is_another)
     :correct(landing, figures, found) => if not @landings.is_empty() {
       @correct(Int(landing) % @landings.size, figures, found)
     }
@@ -302,6 +353,8 @@ fn Model.expect_landings(self, harvester: Harvester) {
   own = @landings.filter(landing => landing.harvester == harvester)
   expect shown.int_at("items.size") == own.size
   for at, landing in own {
+    expect shown.text_at("items.{at}.source") == landing.source()
+    expect shown.json_at("items.{at}.finding") == "null"
     expect shown.json_at("items.{at}.original").contains(landing.original.json_members(:all_four))
     expect shown.json_at("items.{at}.current").contains(landing.current.json_members(:all_four))
     expect shown.json_at("items.{at}.current.dry_tonnes") == tonnes(landing.current.dry_grams())
@@ -311,6 +364,27 @@ fn Model.expect_landings(self, harvester: Harvester) {
     expect client.get("/landings/{shown.int_at("items.{at}.id")}").body
       == shown.json_at("items.{at}")
   }
+}
+
+// A finding stays as it was recorded, whatever has happened since.
+fn Model.expect_findings(self) {
+  shown = @people.max.get("/landings?limit=200&source=found")
+  findings = @landings.filter_map(landing => landing.breaches)
+  expect shown.int_at("items.size") == findings.size
+  for at, breaches in findings {
+    expect shown.json_at("items.{at}.finding.breaches") == json.encode(breaches)
+  }
+}
+
+fn Model.expect_filtered(self, section: Section, wanted: Days) {
+  dates = "from={date(wanted.first)}&to={date(wanted.last)}"
+  shown = @people.ida.get("/landings?limit=200&section_id={section + 1}&{dates}")
+  var ids: List<Int> = []
+  for at, landing in @landings {
+    if landing.current.section == section and wanted.has(landing.current.day) { ids.push(at + 1) }
+  }
+
+  expect List.filled_by(shown.int_at("items.size"), at => shown.int_at("items.{at}.id")) == ids
 }
 
 // A harvester can read every correction of their own landings, and none of another's.
@@ -362,6 +436,8 @@ fn compare(take_steps: fn(edit Model)) {
     take_steps(edit model)
 
     model.expect_quotas()
+    model.expect_findings()
+    for section in 0..3 { model.expect_filtered(section, days(2, 7)) }
     for harvester in 0..2 {
       model.expect_landings(harvester)
       model.expect_corrections(harvester)
@@ -406,6 +482,25 @@ test "it agrees on each day, as one season's deadline is set to each number in t
         model.land(day % 2, Haul { section: within_days % 3, day, wet_grams: 1, water: :half })
       }
     }
+  })
+}
+
+test "it agrees on loads that are found on each day, and on what then matches them" {
+  set_time_limit(5m)
+  compare(model => {
+    harvester: Harvester? = each(some(0), some(1), none)
+
+    // The second season comes last, so that it has a cut on each side.
+    for day in [0, 1, 2, 3, 6, 7, 8, 9, 4, 5] {
+      haul = Haul { section: 0, day, wet_grams: 3, water: :half }
+      model.find(harvester, haul)
+      for is_another in [false, true] {
+        for declarant in 0..2 { model.land(declarant, haul, is_another) }
+        model.find(harvester, haul, is_another)
+      }
+    }
+
+    expect model.landings.any(landing => landing.breaches == some(["resting", "cut_since"]))
   })
 }
 
@@ -469,8 +564,8 @@ fn random_step(edit rng: random.Rng) -> Step {
     water: Water.all[rng.below(Water.all.size)],
   }
 
-  match rng.below(22) {
-    0..=6 => :land(harvester, haul)
+  match rng.below(27) {
+    0..=6 => :land(harvester, haul, rng.below(4) == 0)
     7..=11 => :correct(row, Figures.all[rng.below(Figures.all.size)], haul)
     12 => :correct(row, :wet, Haul { ..haul, wet_grams: 0 })
     13 => :set_cap(row, rng.below(10))
@@ -478,6 +573,8 @@ fn random_step(edit rng: random.Rng) -> Step {
     15 => :license(harvester, section, day, other_day)
     16 => :revoke(row)
     17..=18 => :set_deadline(row, rng.below(10))
+    19..=22 => :find(harvester, haul, rng.below(4) == 0)
+    23 => :find(none, haul, false)
     else => :move_season(row, day, min(day + rng.below(4), 10))
   }
 }
@@ -486,6 +583,6 @@ test "it agrees over a long run" {
   set_time_limit(5m)
   var rng = random.new(each(1, 2, 3))
   compare(model => {
-    for _ in 0..200 { model.take_step(random_step(edit rng)) }
+    for _ in 0..250 { model.take_step(random_step(edit rng)) }
   })
 }

@@ -121,6 +121,21 @@ test "a rest doesn't show to a harvester who isn't licensed there" {
   )
 }
 
+// Bo is named for a load from Reef, which is resting if that's the one that Ann cut.
+fn find_loads(shore: Shore, cut_by_ann: Int, other_harvester_id: Int?, reason: Str) -> Reply {
+  _ = succeeded(cut_where_bo_has_no_license(shore, cut_by_ann))
+  _ = succeeded(scene.post_found_load(shore.ida, other_harvester_id, shore.voe, 1, "2027-02-01"))
+  scene.post_found_load(shore.ida, shore.bo.id, section_id: 3, dry: 1, reason: reason)
+}
+
+test "a harvester learns nothing of a finding, even their own, or of whom another names" {
+  set_time_limit(5m)
+  expect_alike(
+    shore => find_loads(shore, 0, shore.ann.id, "Ann told us"),
+    shore => find_loads(shore, 1, none, "Seen from the road"),
+  )
+}
+
 test "another's licenses and voided landing don't show at all, except in the ids of later records" {
   set_time_limit(5m)
   two_worlds.run(
@@ -151,5 +166,19 @@ test "another harvester's idempotency key doesn't fetch their landing" {
     }
 
     expect shore.used() == 2
+  })
+}
+
+// These aren't in `pry`, where they make the reads that `two_worlds` adds take many minutes.
+test "no filter lists a found load to a harvester that it doesn't name" {
+  scene.with_shore(shore => {
+    for named in [some(shore.ann.id), none] {
+      _ = succeeded(scene.post_found_load(shore.ida, named, shore.skerry, 1))
+    }
+
+    for filter in ["source=found", "section_id=1", "from=2027-03-01", "to=2027-03-01"] {
+      expect shore.max.get("/landings?{filter}").int_at("items.size") == 2
+      expect shore.bo.client.get("/landings?limit=1&{filter}").body == `{"items":[]}`
+    }
   })
 }
