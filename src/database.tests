@@ -310,6 +310,13 @@ test "a voided landing that's already outside its season blocks nothing, and can
   })
 }
 
+test "a landing from before there were found loads is a declared one" {
+  scene.with_first_database([stranded_landing], () => {
+    shown = add_person("max", :manager).client.get("/landings/1")
+    expect shown.text_at("source") == "declared" and shown.json_at("finding") == "null"
+  })
+}
+
 test "a season can't be moved off its landing by deleting it and adding it again" {
   with_shore(shore => {
     _ = post_landing(shore.ann.client, shore.skerry, 1)

@@ -99,6 +99,25 @@ def race_for_a_quota(manager, inspector, harvesters):
     assert call(manager, "GET", f"/quotas/{quota}")[1]["remaining_tonnes"] == -14
 
 
+def race_to_count_each_load(manager, inspector, harvesters):
+    """Each harvester's load is declared once and found twice, all at once and on both copies."""
+    quota, sections = set_up(manager, harvesters, "Oarweed", 30)
+
+    def send(n):
+        (id, token), is_declared = harvesters[n // 3], n % 3 == n // 3 % 3
+        load = dict(section_id=sections[n // 3 % 2], landed_on=DAY, wet_kg=1000, water_fraction=0.8)
+        if is_declared:
+            status, reply = call(token, "POST", "/landings", load, n % 2)
+        else:
+            status, reply = call(inspector, "POST", "/found-loads", dict(load, harvester_id=id, reason="Seen"), n % 2)
+        return reply.get("code", status)
+
+    with concurrent.futures.ThreadPoolExecutor(60) as pool:
+        outcomes = collections.Counter(pool.map(send, range(60)))
+    assert outcomes == {201: 20, "already_recorded": 40}, outcomes
+    assert call(manager, "GET", f"/quotas/{quota}")[1]["used_tonnes"] == 4
+
+
 def send_the_largest_figures(manager, inspector, harvesters):
     quota, sections = set_up(manager, harvesters, "\U0001F33F" * 198, 100_000_000)
     load = dict(section_id=sections[0], landed_on=DAY, wet_kg=100_000_000, water_fraction=0)
@@ -106,6 +125,8 @@ def send_the_largest_figures(manager, inspector, harvesters):
     assert landing["current"]["dry_tonnes"] == 100_000
     add(inspector, f"/landings/{landing['id']}/corrections", reason="\U0001F33F" * 2000, water_fraction=0.9999)
     assert call(manager, "GET", f"/quotas/{quota}")[1]["used_tonnes"] == 10
+    add(inspector, "/found-loads", reason="\U0001F33F" * 2000, **load)
+    assert call(manager, "GET", f"/quotas/{quota}")[1]["used_tonnes"] == 100_010
 
 
 def repeat_corrections(landing_ids, times):
@@ -117,12 +138,14 @@ def repeat_corrections(landing_ids, times):
     subprocess.run(["psql", "-Xq", "-c", statement, os.environ["DATABASE_URL"]], check=True)
 
 
-def add_corrected_landings(manager, inspector, name, count, corrections_each, reason):
+def add_corrected_landings(manager, inspector, name, count, corrections_each, reason, are_found=False):
     """Returns the token of a new harvester who has just those landings, and the landings' ids."""
     id, token = add_person("harvester")
     _, sections = set_up(manager, [(id, token)], name, 1000)
     load = dict(section_id=sections[0], landed_on=DAY, wet_kg=1000, water_fraction=0.8)
-    ids = [add(token, "/landings", **load)["id"] for _ in range(count)]
+    found = dict(load, harvester_id=id, reason=reason, another_load=True)
+    sender, path, body = (inspector, "/found-loads", found) if are_found else (token, "/landings", load)
+    ids = [add(sender, path, **body)["id"] for _ in range(count)]
     for id in ids:
         add(inspector, f"/landings/{id}/corrections", reason=reason, wet_kg=900)
     repeat_corrections(ids, corrections_each - 1)
@@ -149,6 +172,16 @@ def list_the_largest_pages(manager, inspector):
         assert status == 200, (status, page)
         reasons = [[correction["reason"] for correction in landing["corrections"]] for landing in page["items"]]
         assert reasons == [[reason] * 10] * 200
+
+
+def list_the_largest_findings(manager, inspector):
+    reason = "\x01" * 2000
+    token, _ = add_corrected_landings(manager, inspector, "Furbelows", 200, 10, reason, are_found=True)
+    id = call(token, "GET", "/me")[1]["id"]
+    status, page = call(manager, "GET", f"/landings?limit=200&harvester_id={id}&source=found&from={DAY}&to={DAY}")
+    assert status == 200, (status, page)
+    shown = [(landing["finding"]["reason"], len(landing["corrections"])) for landing in page["items"]]
+    assert shown == [(reason, 10)] * 200
 
 
 def revoke_in_a_rush(manager):
@@ -199,9 +232,11 @@ try:
     harvesters = [add_person("harvester") for _ in range(20)]
     add(manager, "/seasons", name="Short", starts_on=DAY, ends_on=DAY)
     race_for_a_quota(manager, inspector, harvesters)
+    race_to_count_each_load(manager, inspector, harvesters)
     send_the_largest_figures(manager, inspector, harvesters)
     list_a_much_corrected_landing(manager, inspector)
     list_the_largest_pages(manager, inspector)
+    list_the_largest_findings(manager, inspector)
     revoke_in_a_rush(manager)
     misbehave(manager, harvesters)
 finally:
