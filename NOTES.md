@@ -1,7 +1,11 @@
 # Notes
 
 ## Open questions about the spec
-None.
+- Should a harvester be told `resting` or `cut_since` of a found load that's also `not_licensed`? The ticket
+  asks for the breaches that inspectors see, but those two tell of others' cuts, which rule 7 allows only
+  where the harvester is licensed. So they're left out of such a load. That goes even if the cut was the
+  harvester's own, since a finding doesn't record whose it was. To show them, loosen rule 7 and remove
+  `rules.told_to_harvester`.
 
 ## Rules that must always hold
 1. No declaration takes more than is left of its quota, even when declarations arrive together.
@@ -12,8 +16,8 @@ None.
 5. Only an inspector can correct a landing, and what was first declared is never lost.
 6. A correction that overdraws a quota is recorded and flagged, never hidden.
 7. A harvester can't see or use another harvester's licenses or landings, or their corrections, or a
-   found load that names nobody, or any finding. No reply, refusal or page's `next` depends on those,
-   except through:
+   found load that names nobody, or any finding's inspector or reason. No reply, refusal or page's `next`
+   depends on those, except through:
    - how much of each quota has been used;
    - for a section and a day that the harvester is licensed for, whether it's resting and through
      which season, or else whether it's closed by a later cut (`cut_since`);
@@ -26,6 +30,8 @@ None.
     finding never changes.
 12. Without `another_load`, no found load is saved beside a landing that it matches, and no declaration
     beside a found load that it matches, even when they arrive together.
+13. A harvester is never shown a breach that wasn't recorded for that load, and is shown an empty list only
+    if none was.
 
 ## Other rules
 - Seasons don't overlap, and are added in order. There may be days between them, when all is closed.
@@ -56,6 +62,8 @@ None.
   it out. No correction changes it: to name someone else, void the load and record it again.
 - A found load is judged by the licenses as they are when it's recorded, so it's `not_licensed` if the
   license has been revoked since it was cut.
+- The breaches that a harvester is shown never change. Whether they may learn of a rest goes by their
+  license when the load was recorded, so one that's issued or revoked later makes no difference.
 - A filter with an empty value, such as `?source=`, filters nothing.
 - A correction has `overdraws: true` if it took more from a quota and left it over its cap. That stays
   on the correction. The quota's `is_overdrawn` lasts, and its sections are closed, until it's back
