@@ -336,7 +336,8 @@ pub fn visible_landings(user: User) -> sql.Rows<Landings> {
   if user.is_official() { all } else { all.where("harvester_id = {user.id}") }
 }
 
-pub fn User.may_see_findings(self) -> Bool {
+// A reason may say who reported the load.
+pub fn User.may_see_whole_findings(self) -> Bool {
   claim result == (@role == :inspector or @role == :manager)
 
   @is_official()

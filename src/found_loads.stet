@@ -65,7 +65,7 @@ fn record(inspector: Inspector, edit tx: Tx, found: FoundLoad) -> Created<Landin
   entry = Entry { load: Flat(load), charge: Flat(assessed.charge) }
   stored = save(edit tx, inspector, found, entry, assessed.breaches)
   ledger.add_charge(edit tx, stored.id, entry)
-  Created(stored.view(History {}, shows_finding: true))
+  Created(stored.view(History {}, shows_whole_finding: true))
 }
 
 fn save(

@@ -73,6 +73,16 @@ fn breaches_of(recorded: Reply) -> Text {
   recorded.json_at("finding.breaches")
 }
 
+// Returns the breaches that a harvester is shown. Their list has to show the same as the landing's
+// own reply, with a null inspector and reason.
+fn breaches_told(harvester: TestClient, landing_id: Int) -> Text {
+  shown = harvester.get("/landings/{landing_id}")
+  expect shown.json_at("finding.inspector_id") == "null"
+  expect shown.json_at("finding.reason") == "null"
+  expect harvester.get("/landings").body.contains(shown.body)
+  shown.json_at("finding.breaches")
+}
+
 fn refusal_of(reply: Reply) -> Text { "{reply.status()} {reply.text_at("code")}" }
 
 test "a refused load that's found is charged past the cap, and keeps its finding when corrected" {
@@ -94,7 +104,10 @@ test "a refused load that's found is charged past the cap, and keeps its finding
     }
 
     expect max.get("/landings/2").body == found.body
-    expect bay.ann.get("/landings/2").body == found.body.replace(found.json_at("finding"), "null")
+    told = `{"inspector_id":null,"reason":null,"breaches":["over_quota"]}`
+    for_ann = found.body.replace(found.json_at("finding"), told)
+    expect bay.ann.get("/landings/2").body == for_ann
+    expect bay.ann.get("/landings").json_at("items") == "[{declared.body},{for_ann}]"
     expect bay.bo.client.get("/landings/2").status() == 404
 
     expect post_correction(bay.ida.client, 2, `"wet_kg":1000`).json_at("overdraws") == "false"
@@ -131,6 +144,76 @@ test "a found load lists every breach, and only the harvester that it names sees
 
     readers = [bay.ann, bay.bo.client, bay.max.client, scene.admin()]
     expect readers.map(reader => reader.get("/landings").int_at("items.size")) == [1, 1, 3, 0]
+  })
+}
+
+test "a harvester is told that nothing was wrong with a load" {
+  with_bay(bay => {
+    _ = bay.record()
+    expect breaches_told(bay.ann, 1) == "[]"
+  })
+}
+
+test "a harvester is told each load's own breaches, in order" {
+  with_bay(bay => {
+    _ = bay.record(Haul { on: "2026-08-31", wet_kg: 6000 })
+    _ = bay.record()
+    expect breaches_told(bay.ann, 1) == `["too_late","over_quota"]`
+    expect breaches_told(bay.ann, 2) == `["resting"]`
+  })
+}
+
+test "a harvester is told that they had no license" {
+  with_bay(bay => {
+    _ = bay.record(Haul { harvester_id: bay.bo.id, on: "2027-02-01" })
+    expect breaches_told(bay.bo.client, 1) == `["not_licensed","too_late"]`
+    expect bay.ann.get("/landings/1").status() == 404
+  })
+}
+
+test "a harvester is told the same once a load is corrected or voided" {
+  with_bay(bay => {
+    _ = bay.record(Haul { wet_kg: 6000 })
+    expect breaches_told(bay.ann, 1) == `["over_quota"]` and bay.used() == 1.2
+    _ = post_correction(bay.ida.client, 1, `"wet_kg":1000`)
+    expect breaches_told(bay.ann, 1) == `["over_quota"]` and bay.used() == 0.2
+    _ = post_correction(bay.ida.client, 1, `"wet_kg":0`)
+    expect breaches_told(bay.ann, 1) == `["over_quota"]` and bay.used() == 0
+  })
+}
+
+test "no harvester is told of a load that names nobody" {
+  with_bay(bay => {
+    _ = bay.record(Haul { harvester_id: none, wet_kg: 6000 })
+    expect bay.max.client.get("/landings/1").json_at("finding.breaches") == `["over_quota"]`
+    for harvester in [bay.ann, bay.bo.client] {
+      expect harvester.get("/landings/1").status() == 404
+      expect harvester.get("/landings").body == `{"items":[]}`
+    }
+  })
+}
+
+test "a harvester is told of a rest only if they were licensed when the load was recorded" {
+  (cut_on, found_on, breach, told_to_bo) = each(
+    ("2026-08-31", "2027-03-01", "resting", `["not_licensed"]`),
+    ("2027-03-01", "2026-08-31", "cut_since", `["not_licensed","too_late"]`),
+  )
+  with_bay(bay => {
+    (bo, max) = (bay.bo.client, bay.max.client)
+    _ = bay.record(Haul { harvester_id: none, on: cut_on })
+    anns = breaches_of(bay.record(Haul { on: found_on }))
+    bos = breaches_of(bay.record(Haul { harvester_id: bay.bo.id, on: found_on }))
+    expect anns.contains(breach) and breaches_told(bay.ann, 2) == anns
+    expect bos.contains(breach) and breaches_told(bo, 3) == told_to_bo
+
+    expect max.post("/licenses/1/revoke", "").status() == 200
+    for section_id in [north, south] {
+      expect scene.post_license(max, bay.bo.id, section_id).status() == 201
+    }
+
+    expect post_correction(bay.ida.client, 3, `"section_id":2`).status() == 201
+    expect breaches_told(bay.ann, 2) == anns and breaches_told(bo, 3) == told_to_bo
+    expect max.get("/landings/3").json_at("finding.breaches") == bos
   })
 }
 

@@ -37,10 +37,18 @@ pub data Stored is Row {
   breaches: List<Breach>?,
 }
 
-pub data Finding { inspector_id: Int, reason: Text, breaches: List<Breach> }
+// A harvester gets neither the inspector nor the reason.
+pub data Finding { inspector_id: Int?, reason: Text?, breaches: List<Breach> }
 
-fn Stored.finding(self) -> Finding? {
-  Finding { inspector_id: try @inspector_id, reason: try @reason, breaches: try @breaches }
+pub Finding is Json { writes_null = true }
+
+fn Stored.finding(self, is_whole: Bool) -> Finding? {
+  breaches = try @breaches
+  if is_whole {
+    Finding { inspector_id: @inspector_id, reason: @reason, breaches }
+  } else {
+    Finding { inspector_id: none, reason: none, breaches: rules.told_to_harvester(breaches) }
+  }
 }
 
 // A landing may have any number of corrections, so only a few are shown with it. That keeps a full
@@ -66,14 +74,16 @@ pub data Landing {
 pub Landing is Json { writes_null = true }
 pub Landing is row_ids.Searchable { skip finding }  // It's part of the landing's own row.
 
-pub fn Stored.view(self, history: History, shows_finding: Bool) -> Landing {
-  claim shows_finding or result.finding is none
+pub fn Stored.view(self, history: History, shows_whole_finding: Bool) -> Landing {
+  claim if not shows_whole_finding and result.finding is some(finding) {
+    finding.inspector_id is none and finding.reason is none
+  }
 
   Landing {
     id: Id(@id),
     harvester_id: @harvester_id,
     source: @source,
-    finding: if shows_finding { @finding() } else { none },
+    finding: @finding(shows_whole_finding),
     declared_at: @declared_at,
     original: @original,
     current: history.latest.last()?.corrected else @original,
@@ -109,7 +119,7 @@ fn declare(declarant: Declarant, edit tx: Tx, declaration: Declaration) -> Creat
   entry = Entry { load: Flat(load), charge: Flat(charge) }
   stored = save(edit tx, declarant, entry, declaration.another_load)
   ledger.add_charge(edit tx, stored.id, entry)
-  Created(stored.view(History {}, shows_finding: false))
+  Created(stored.view(History {}, shows_whole_finding: false))
 }
 
 fn save(edit tx: Tx, declarant: Declarant, entry: Entry, another_load: Bool) -> Stored {
@@ -127,7 +137,10 @@ fn save(edit tx: Tx, declarant: Declarant, entry: Entry, another_load: Bool) -> 
 
 fn show_landing(user: User, edit tx: Tx, id: Int) -> Landing {
   stored = error.found(tx.find<Stored>(access.visible_landings(user), id))
-  stored.view(history_of(id, latest_corrections(edit tx, user, [id])), user.may_see_findings())
+  stored.view(
+    history_of(id, latest_corrections(edit tx, user, [id])),
+    user.may_see_whole_findings(),
+  )
 }
 
 data Filter is http.Query {
@@ -150,8 +163,9 @@ fn list_landings(user: User, edit tx: Tx, filter: Filter, paging: Paging) -> Pag
 
   page = tx.page<Stored>(rows, "id", paging.page())
   found = latest_corrections(edit tx, user, page.items.map(stored => stored.id))
-  items =
-    page.items.map(stored => stored.view(history_of(stored.id, found), user.may_see_findings()))
+  items = page.items.map(
+    stored => stored.view(history_of(stored.id, found), user.may_see_whole_findings())
+  )
   Page { items, next: page.next }
 }
 

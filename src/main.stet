@@ -13,7 +13,8 @@
 // 6. The flag: adjustment.settle, and correction_flags_overdraw.
 // 7. Privacy: a statement gets its rows from access.stet. access.tests and privacy.tests try each
 //    route, and standings.cuts_show_only_as_rests is a proof about others' cuts.
-//    landings.Stored.view leaves out a finding, unless access.User.may_see_findings.
+//    Unless access.User.may_see_whole_findings, landings.Stored.view leaves out a finding's
+//    inspector and reason, and rules.told_to_harvester leaves out a rest where they had no license.
 // 8. Tokens: access.wait_for_turn looks at the token again, and holds it until the commit.
 // 9. Deadlines: rules.accept. The database doesn't know the shore's date, so it has no rule for it.
 // 10. Reading corrections: GET /corrections pages all of access.visible_corrections, and main.tests
@@ -21,6 +22,7 @@
 // 11. Found loads: only an Inspector can write one, and rules.assess lists its breaches, under
 //     found_load_is_by_inspector, found_load_lists_its_breaches and landing_is_final.
 // 12. Matches: matches.stet, while writers take turns, and landing_is_not_counted_twice.
+// 13. A harvester's breaches: rules.told_to_harvester, which is given only the recorded ones.
 
 import cores
 import keys

@@ -102,6 +102,16 @@ fn Landing.source(self) -> Text {
   if @breaches is none { "declared" } else { "found" }
 }
 
+// Without a license, they're told only what doesn't depend on anyone's cuts.
+fn Landing.finding_for_harvester(self) -> Text {
+  var told = @breaches else return "null"
+  if told.has("not_licensed") {
+    told.retain(code => code is "not_licensed" | "too_late" | "over_quota")
+  }
+
+  `{"inspector_id":null,"reason":null,"breaches":` + json.encode(told) + "}"
+}
+
 data People { max: TestClient, ida: TestClient, harvesters: List<Person> }
 
 // A row's id on the server is one more than its index here.
@@ -354,7 +364,7 @@ fn Model.expect_landings(self, harvester: Harvester) {
   expect shown.int_at("items.size") == own.size
   for at, landing in own {
     expect shown.text_at("items.{at}.source") == landing.source()
-    expect shown.json_at("items.{at}.finding") == "null"
+    expect shown.json_at("items.{at}.finding") == landing.finding_for_harvester()
     expect shown.json_at("items.{at}.original").contains(landing.original.json_members(:all_four))
     expect shown.json_at("items.{at}.current").contains(landing.current.json_members(:all_four))
     expect shown.json_at("items.{at}.current.dry_tonnes") == tonnes(landing.current.dry_grams())

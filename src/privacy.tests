@@ -121,14 +121,17 @@ test "a rest doesn't show to a harvester who isn't licensed there" {
   )
 }
 
-// Bo is named for a load from Reef, which is resting if that's the one that Ann cut.
+// Bo is named for loads from Reef in the seasons either side of Ann's cut. They're `cut_since` and
+// `resting` if that's the section that she cut.
 fn find_loads(shore: Shore, cut_by_ann: Int, other_harvester_id: Int?, reason: Str) -> Reply {
   _ = succeeded(cut_where_bo_has_no_license(shore, cut_by_ann))
   _ = succeeded(scene.post_found_load(shore.ida, other_harvester_id, shore.voe, 1, "2027-02-01"))
-  scene.post_found_load(shore.ida, shore.bo.id, section_id: 3, dry: 1, reason: reason)
+  reef = 3
+  _ = succeeded(scene.post_found_load(shore.ida, shore.bo.id, reef, 1, "2025-06-01"))
+  scene.post_found_load(shore.ida, shore.bo.id, reef, 1, reason: reason)
 }
 
-test "a harvester learns nothing of a finding, even their own, or of whom another names" {
+test "found loads don't tell a reason, a rest where there's no license, or whom another names" {
   set_time_limit(5m)
   expect_alike(
     shore => find_loads(shore, 0, shore.ann.id, "Ann told us"),

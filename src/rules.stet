@@ -269,6 +269,12 @@ pub fn is_clean_just_when_declarable(
   declared == if found.breaches.is_empty() { some(found.charge) } else { none }
 }
 
+// A rest tells of others' cuts, so rule 7 lets a harvester learn of it only where they're licensed.
+pub fn told_to_harvester(recorded: [Breach]) -> List<Breach> {
+  was_licensed = not recorded.has(:not_licensed)
+  recorded.filter(breach => was_licensed or breach is not :resting | :cut_since)
+}
+
 spec fn has_quota(section: Standing?) -> Bool {
   section is some(standing) and standing.season_id is not none and standing.quota is not none
 }

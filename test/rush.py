@@ -183,6 +183,12 @@ def list_the_largest_findings(manager, inspector):
     shown = [(landing["finding"]["reason"], len(landing["corrections"])) for landing in page["items"]]
     assert shown == [(reason, 10)] * 200
 
+    status, page = call(token, "GET", "/landings?limit=200")
+    assert status == 200, (status, page)
+    told = dict(inspector_id=None, reason=None, breaches=[])
+    assert [landing["finding"] for landing in page["items"]] == [told] * 200
+    assert call(token, "GET", f"/landings/{page['items'][0]['id']}") == (200, page["items"][0])
+
 
 def revoke_in_a_rush(manager):
     """Once a revocation is answered, none of that token's waiting writes is saved, on either copy."""
