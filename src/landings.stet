@@ -75,8 +75,21 @@ pub Landing is Json { writes_null = true }
 pub Landing is row_ids.Searchable { skip finding }  // It's part of the landing's own row.
 
 pub fn Stored.view(self, history: History, shows_whole_finding: Bool) -> Landing {
-  claim if not shows_whole_finding and result.finding is some(finding) {
-    finding.inspector_id is none and finding.reason is none
+  claim (result.finding is none) == (@breaches is none)
+  claim if result.finding is some(shown) and @breaches is some(recorded) {
+    if shows_whole_finding {
+      shown.inspector_id == @inspector_id and shown.reason == @reason and shown.breaches == recorded
+    } else {
+      shown.inspector_id is none
+        and shown.reason is none
+        and shown.breaches == rules.told_to_harvester(recorded)
+    }
+  }
+
+  // Nobody is blamed for what wasn't recorded, or told that a load was clean when it wasn't.
+  claim if result.finding is some(shown) and @breaches is some(recorded) {
+    shown.breaches.is_empty() == recorded.is_empty()
+      and every breach in shown.breaches { recorded.has(breach) }
   }
 
   Landing {
@@ -135,7 +148,18 @@ fn save(edit tx: Tx, declarant: Declarant, entry: Entry, another_load: Bool) -> 
     """))
 }
 
+// Its finding tells of no inspector, no reason, and no rest where there was no license.
+spec fn is_fit_for_harvester(landing: Landing) -> Bool {
+  shown = landing.finding else return true
+  tells_of_rest = shown.breaches.has(:resting) or shown.breaches.has(:cut_since)
+  shown.inspector_id is none
+    and shown.reason is none
+    and not (tells_of_rest and shown.breaches.has(:not_licensed))
+}
+
 fn show_landing(user: User, edit tx: Tx, id: Int) -> Landing {
+  claim if succeeds and user.role == :harvester { is_fit_for_harvester(result) }
+
   stored = error.found(tx.find<Stored>(access.visible_landings(user), id))
   stored.view(
     history_of(id, latest_corrections(edit tx, user, [id])),
@@ -153,6 +177,10 @@ data Filter is http.Query {
 }
 
 fn list_landings(user: User, edit tx: Tx, filter: Filter, paging: Paging) -> Page<Landing> {
+  claim if succeeds and user.role == :harvester {
+    every landing in result.items { is_fit_for_harvester(landing) }
+  }
+
   var rows = access.visible_landings(user)
   if filter.harvester_id is some(id) { rows = rows.where("harvester_id = {id}") }
   if filter.quota_id is some(id) { rows = rows.where(access.is_charged_to(id)) }

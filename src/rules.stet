@@ -271,6 +271,13 @@ pub fn is_clean_just_when_declarable(
 
 // A rest tells of others' cuts, so rule 7 lets a harvester learn of it only where they're licensed.
 pub fn told_to_harvester(recorded: [Breach]) -> List<Breach> {
+  claim result
+    == if recorded.has(:not_licensed) {
+      recorded.filter(breach => breach is :not_licensed | :too_late | :over_quota)
+    } else {
+      recorded
+    }
+
   was_licensed = not recorded.has(:not_licensed)
   recorded.filter(breach => was_licensed or breach is not :resting | :cut_since)
 }
