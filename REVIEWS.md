@@ -52,3 +52,52 @@ Each follows from README.md or NOTES.md, and was tried. The owner has already ac
   the inspector also saw `resting` and `cut_since`. That's the open question in NOTES.md.
 - **The admin can correct a landing,** by issuing an inspector's token and using it.
 - **A frozen copy holds up the others' writes.** A declaration waited 27 s.
+
+## 2027-01-07, at e02d7a3
+One new bug, which is slowness. No wrong balance, lost record, panic or 500 was seen. The code hasn't changed
+since the review above, so its two bugs are still open.
+
+### Tried, on real servers and Postgres
+- 900 declarations, found loads and corrections with retries on two copies, while their database connections
+  were cut 1,727 times. Each was saved once, and the balance added up.
+- Upgrading from the first release (1bd7d81) and from 0fcf317, while the old build took declarations. Every
+  retry then got the old build's answer.
+- Four copies starting at once on an empty database, a kill at nine points in the first start, and a
+  `pg_dump` and restore, after which the records, tokens, keys and the rule on balances still held.
+- Listing a quota's landings while one was moved in and out of it. No page disagreed with its filter.
+- 2,000 sections, 21 seasons, 200 quotas, 46,000 licenses and 600,000 landings, with managers' changes too.
+  Apart from the bug, what was timed took 0.04 s at most. Also 12,000 declarations in a row from empty.
+- Shores behind UTC, bad zone names, odd and reused keys, repeated fields and filters, and forged `after`s.
+
+### Bug
+1. **Deleting an unused quota can stop every declaration for up to 30 s, and a large one can't be deleted.**
+   - Input: a database with 600,000 landings in earlier seasons, which were loaded by SQL and then analyzed. A
+     manager makes a quota of 200 sections for next season, and sends `DELETE /quotas/:id` before it has any
+     landing. A harvester declares a load for this season meanwhile.
+   - Right answer: 204 at once, as making it took 0.02 s, and the declaration in its usual 0.04 s. NOTES.md
+     says that a quota can be deleted and made again until its first landing, and that's the only way to mend
+     its sections.
+   - What it did: the delete took 21 s, and so did the declaration. With 20 sections both took 2 s. With 300
+     or 1,000, the delete got 503 after 30 s. The quota of 1,000 was still there, and two more tries failed too.
+   - During one of those, 13 of 21 declarations got 503, including the one sent to a second copy. On the
+     first, `GET /landings` and a token's revocation each waited 29 s, while `/healthz` answered 200.
+   - It grows with both numbers: with 60,000 landings, 200 sections took 2 s.
+
+### Known gaps, for the owner to decide
+These are besides the ten above, and each was tried.
+- **A correction can reveal a breach that's then recorded nowhere.** A declaration was corrected to a section
+  that was resting, and that its harvester had no license for. Its `finding` stayed null. A clean found load
+  was corrected to that section and past the cap. The correction had `overdraws`, but the harvester still saw
+  `breaches: []`, which README.md says means that nothing was wrong.
+- **A load that's found in the wrong name stays in that name.** Once it's voided, as NOTES.md advises, that
+  harvester still lists it, with its figures and `not_licensed`.
+- **Cuts from before the first season can't be added once it has a landing.** With 2027 as season 1, a season
+  for 2026 was refused, and so was a found load of 2026. The section that should have rested took a load. So
+  a new installation has to enter its past seasons first, and README.md doesn't say so.
+- **A retry doesn't always get the first answer,** though README.md says so. A refusal isn't remembered, so a
+  load that got `over_quota` was charged on its retry, once the cap was raised. A saved load's retry got 429
+  once the hour's 1,000 were spent, and retries count towards those. Nothing was saved twice.
+- **An unknown filter is ignored.** `GET /landings?season_id=1` listed a landing of season 3, with no warning,
+  though `/quotas` takes that filter.
+- **Sections' names can look the same.** `S0`, `s0` and `S0 ` were three sections, and two spellings of `é`
+  were two more. Each has its own rests, and no section can be deleted.
