@@ -30,7 +30,7 @@ def call(token, method, path, body=None, copy=0):
     except urllib.error.HTTPError as refusal:
         response = refusal
     with response:
-        return response.status, json.loads(response.read(), parse_float=decimal.Decimal)
+        return response.status, json.loads(response.read() or "null", parse_float=decimal.Decimal)
 
 
 def add(token, path, **body):
@@ -52,6 +52,10 @@ def read_all(token, path, query=""):
         items += page["items"]
         after = page.get("next")
     return items
+
+
+def run_sql(statements):
+    subprocess.run(["psql", "-Xq", "-c", statements, os.environ["DATABASE_URL"]], check=True)
 
 
 def wait_until_up(copy):
@@ -133,9 +137,8 @@ def repeat_corrections(landing_ids, times):
     """Copies those landings' corrections in the database, which is far quicker than sending them."""
     columns = """landing_id, inspector_id, reason, overdraws,
         section_id, landed_on, wet_kg, water_fraction, season_id, quota_id, dry_tonnes"""
-    statement = f"""insert into correction ({columns})
-        select {columns} from generate_series(1, {times}), correction where landing_id = any(array{landing_ids})"""
-    subprocess.run(["psql", "-Xq", "-c", statement, os.environ["DATABASE_URL"]], check=True)
+    run_sql(f"""insert into correction ({columns})
+        select {columns} from generate_series(1, {times}), correction where landing_id = any(array{landing_ids})""")
 
 
 def add_corrected_landings(manager, inspector, name, count, corrections_each, reason, are_found=False):
@@ -227,6 +230,52 @@ def misbehave(manager, harvesters):
     assert call(harvesters[0][1], "POST", "/landings", load, 1)[0] == 201
 
 
+def fill_quota(quota, harvester, each):
+    """Gives each of its sections that many corrected landings, with the rules off since they take minutes."""
+    columns = "section_id, landed_on, wet_kg, water_fraction, season_id, quota_id, dry_tonnes"
+    charged = "section_id, landed_on, season_id, quota_id, dry_tonnes"
+    tables = ["landing", "charge", "correction"]
+    run_sql(f"""
+        {"".join(f"alter table {table} disable trigger user;" for table in tables)}
+        insert into landing (harvester_id, {columns})
+        select {harvester}, section_id, '{DAY}', 1000, 0.8, season_id, quota_id, 0.2
+        from generate_series(1, {each}), quota_section where quota_id = {quota};
+        insert into correction (landing_id, inspector_id, reason, overdraws, {columns})
+        select id, (select min(id) from account where role = 'inspector'), 'Weighed again', false,
+          section_id, landed_on, 2000, 0.9, season_id, quota_id, dry_tonnes
+        from landing where quota_id = {quota};
+        insert into charge (landing_id, {charged}) select id, {charged} from landing where quota_id = {quota};
+        {"".join(f"alter table {table} enable trigger user;" for table in tables)}
+        update quota set used_tonnes = (select sum(dry_tonnes) from charge where quota_id = quota.id)
+        where id = {quota};
+        analyze""")
+
+
+def delete_a_quota_beside_many_landings(manager, harvesters):
+    """Deleting an unused quota is quick, and so is a declaration that has to wait for it."""
+    sections = [add(manager, "/sections", name=f"Reef {n}", fallow_seasons=0)["id"] for n in range(1000)]
+    terms = dict(name="Reefs", cap_tonnes=100_000, section_ids=sections)
+    fill_quota(add(manager, "/quotas", season_id=1, **terms)["id"], harvesters[0][0], each=60)
+    season = add(manager, "/seasons", name="Next", starts_on="2999-01-01", ends_on="2999-12-31")["id"]
+    unused = add(manager, "/quotas", season_id=season, **terms)["id"]
+    _, licensed = set_up(manager, harvesters, "Thongweed", 1)
+    load = dict(section_id=licensed[0], landed_on=DAY, wet_kg=1000, water_fraction=0.8)
+
+    def timed(*request):
+        start = time.monotonic()
+        return call(*request)[0], time.monotonic() - start
+
+    with concurrent.futures.ThreadPoolExecutor() as pool:
+        deletion = pool.submit(timed, manager, "DELETE", f"/quotas/{unused}")
+        time.sleep(0.01)
+        declaration = pool.submit(timed, harvesters[0][1], "POST", "/landings", load)
+
+    outcomes = [deletion.result(), declaration.result()]
+    assert [(status, seconds < 1) for status, seconds in outcomes] == [(204, True), (201, True)], outcomes
+    assert call(manager, "GET", f"/quotas/{unused}")[0] == 404
+    add(manager, "/quotas", season_id=season, **terms)
+
+
 servers = [
     subprocess.Popen([os.environ["PROGRAM"]], env={**os.environ, "PORT": str(port), "ADMIN_TOKEN": ADMIN})
     for port in PORTS
@@ -245,6 +294,7 @@ try:
     list_the_largest_findings(manager, inspector)
     revoke_in_a_rush(manager)
     misbehave(manager, harvesters)
+    delete_a_quota_beside_many_landings(manager, harvesters)
 finally:
     for server in servers:
         server.terminate()
