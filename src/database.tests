@@ -371,3 +371,25 @@ test "however a season's row is rewritten, its landings stay in it, even voided 
     expect post_correction(ida, 1, `"wet_kg":1`).status() == 201
   })
 }
+
+// Postgres searches each foreign key to a row as it deletes that row, while every other writer
+// waits. This finds the keys by itself, including any that's added later.
+test "whatever refers to a row that can be deleted is found by an index" {
+  scene.with_server(() => {
+    never_deleted: List<Text> = ["account", "season", "section", "landing"]
+    for (method, pattern) in scenarios.served_routes() {
+      expect method != "DELETE" or not never_deleted.any(table => pattern == "/{table}s/:id")
+    }
+
+    unindexed = test_db.rows("""
+      select conname::text from pg_constraint
+      where contype = 'f' and confrelid::regclass::text <> all({never_deleted}::text[])
+        and not exists (
+          select 1 from pg_index
+          where indrelid = conrelid and indisvalid and indpred is null
+            and indkey[0] = any(conkey) and indkey::int2[] @> conkey)
+      order by conname
+      """)
+    expect unindexed == []
+  })
+}
