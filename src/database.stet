@@ -404,5 +404,27 @@ pub Migrations is db.Schema {
             and charge.dry_tonnes > 0 and (new.source = 'found' or other.source = 'found'))
         """,
     ),
+    // Deleting a quota looks in these three tables for each of its sections.
+    db.step(
+      "index_landings_by_quota_section",
+      """
+        create index concurrently if not exists landing_by_quota_section
+        on landing (quota_id, section_id, season_id)
+        """,
+    ),
+    db.step(
+      "index_charges_by_quota_section",
+      """
+        create index concurrently if not exists charge_by_quota_section
+        on charge (quota_id, section_id, season_id)
+        """,
+    ),
+    db.step(
+      "index_corrections_by_quota_section",
+      """
+        create index concurrently if not exists correction_by_quota_section
+        on correction (quota_id, section_id, season_id)
+        """,
+    ),
   ]
 }
