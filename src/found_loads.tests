@@ -2,7 +2,7 @@
 import keys
 import tasks
 import server/scenarios { Reply, TestClient }
-import ./scene { Person, add_person, post_correction }
+import ./scene { Person, Shore, add_person, post_correction, post_landing }
 import ./weights { Kilograms, Tonnes }
 
 with scenarios
@@ -214,6 +214,38 @@ test "a harvester is told of a rest only if they were licensed when the load was
     expect post_correction(bay.ida.client, 3, `"section_id":2`).status() == 201
     expect breaches_told(bay.ann, 2) == anns and breaches_told(bo, 3) == told_to_bo
     expect max.get("/landings/3").json_at("finding.breaches") == bos
+  })
+}
+
+// Records a load of Ann's, and returns the breaches that she sees and those that officials do.
+fn both_views(shore: Shore, section_id: Int, dry: Tonnes, on: Str) -> (Text, Text) {
+  found = scene.post_found_load(shore.ida, shore.ann.id, section_id, dry, on)
+  id = found.int_at("id")
+  expect shore.max.get("/landings/{id}").body == found.body
+  (breaches_told(shore.ann.client, id), breaches_of(found))
+}
+
+test "a harvester who is told that a section was resting isn't told of a later cut too" {
+  scene.with_small_shore(shore => {
+    (skerry, voe) = (shore.skerry, shore.voe)
+    for (section_id, on) in [(skerry, "2025-06-01"), (voe, "2025-06-01"), (skerry, "2027-01-05")] {
+      expect post_landing(shore.bo.client, section_id, 0.2, on).status() == 201
+    }
+
+    expect both_views(shore, skerry, 0.2, "2026-12-31")
+      == (`["resting"]`, `["resting","cut_since"]`)
+    expect both_views(shore, voe, 0.2, "2026-12-31") == (`["resting"]`, `["resting"]`)
+    expect both_views(shore, skerry, 1.2, "2026-12-30")
+      == (`["resting","over_quota"]`, `["resting","cut_since","over_quota"]`)
+  })
+}
+
+test "a harvester is told of a later cut alone, but with no license not even of their own cut" {
+  scene.with_small_shore(shore => {
+    expect post_landing(shore.bo.client, shore.skerry, 0.2, "2027-01-05").status() == 201
+    expect both_views(shore, shore.skerry, 0.2, "2026-12-31") == (`["cut_since"]`, `["cut_since"]`)
+    expect both_views(shore, shore.skerry, 0.2, "2027-01-06")
+      == (`["not_licensed"]`, `["not_licensed","resting"]`)
   })
 }
 
