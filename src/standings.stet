@@ -9,7 +9,7 @@ import server/verbs { Verbs }
 import ./access { Harvester, Inspector }
 import ./balance { Balance }
 import ./fields { DaysToDeclare, FallowSeasons, Paging }
-import ./rules { Charge, Load, Quota, Refusal, SeasonId, Standing }
+import ./rules { Breach, Charge, Load, Quota, Refusal, SeasonId, Standing }
 import ./shore_time
 import ./weights { Cap, Tonnes }
 
@@ -149,7 +149,7 @@ fn list_own_sections(harvester: Harvester, day: Day, paging: Paging) -> Page<Sec
 
 // ## Privacy
 // The query reads other harvesters' nearest cuts, however long ago. Nothing calls this code, which
-// proves that neither the list nor a declaration's answer tells more of them than rule 7 allows.
+// proves that no list, answer to a declaration or finding tells more of them than rule 7 allows.
 
 pub fn cuts_show_only_as_rests(
   section: SectionFacts,
@@ -166,6 +166,25 @@ pub fn cuts_show_only_as_rests(
   if other.known_rest() != section.known_rest() { return true }
   other.view() == section.view()
     and other.answer(load, today, is_repeat) == section.answer(load, today, is_repeat)
+}
+
+// With no license for that section and day, a harvester may learn nothing of its cuts.
+pub fn findings_show_cuts_only_as_rests(
+  section: SectionFacts,
+  last_cut: SeasonId?,
+  next_cut: SeasonId?,
+  is_cut_in_season: Bool,
+  load: Load,
+  today: Date,
+  is_unlicensed: Bool,
+  is_repeat: Bool,
+) -> Bool fails nothing {
+  claim result
+
+  other = SectionFacts { ..section, last_cut, next_cut, is_cut_in_season }
+  if not is_unlicensed and other.known_rest() != section.known_rest() { return true }
+  other.breaches_told(load, today, is_unlicensed, is_repeat)
+    == section.breaches_told(load, today, is_unlicensed, is_repeat)
 }
 
 type KnownRest = rested | resting_through(Int) | cut_since
@@ -186,4 +205,16 @@ fn SectionFacts.answer(self, load: Load, today: Date, is_repeat: Bool) -> Answer
   :accepted(rules.accept(load, @standing(), today, is_repeat) catch refusal {
     return :refused(refusal)
   })
+}
+
+// Returns none if the found load would be refused.
+fn SectionFacts.breaches_told(
+  self,
+  load: Load,
+  today: Date,
+  is_unlicensed: Bool,
+  is_repeat: Bool,
+) -> List<Breach>? {
+  found = rules.assess(load, @standing(), today, is_unlicensed, is_repeat) catch _ { return none }
+  rules.told_to_harvester(found.breaches)
 }
