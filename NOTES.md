@@ -1,11 +1,7 @@
 # Notes
 
 ## Open questions about the spec
-- Should a harvester be told `resting` or `cut_since` of a found load that's also `not_licensed`? The ticket
-  asks for the breaches that inspectors see, but those two tell of others' cuts, which rule 7 allows only
-  where the harvester is licensed. So they're left out of such a load. That goes even if the cut was the
-  harvester's own, since a finding doesn't record whose it was. To show them, loosen rule 7 and remove
-  `rules.told_to_harvester`.
+None.
 
 ## Rules that must always hold
 1. No declaration takes more than is left of its quota, even when declarations arrive together.

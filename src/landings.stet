@@ -148,13 +148,15 @@ fn save(edit tx: Tx, declarant: Declarant, entry: Entry, another_load: Bool) -> 
     """))
 }
 
-// Its finding tells of no inspector, no reason, and no rest where there was no license.
+// Its finding tells of no inspector, no reason, no rest where there was no license, and no later
+// cut during a rest.
 spec fn is_fit_for_harvester(landing: Landing) -> Bool {
   shown = landing.finding else return true
   tells_of_rest = shown.breaches.has(:resting) or shown.breaches.has(:cut_since)
   shown.inspector_id is none
     and shown.reason is none
     and not (tells_of_rest and shown.breaches.has(:not_licensed))
+    and not (shown.breaches.has(:resting) and shown.breaches.has(:cut_since))
 }
 
 fn show_landing(user: User, edit tx: Tx, id: Int) -> Landing {

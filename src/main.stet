@@ -12,9 +12,9 @@
 //    correction_is_final and correction_is_kept.
 // 6. The flag: adjustment.settle, and correction_flags_overdraw.
 // 7. Privacy: a statement gets its rows from access.stet. access.tests and privacy.tests try each
-//    route, and standings.cuts_show_only_as_rests is a proof about others' cuts.
+//    route, and standings.stet ends with two proofs about others' cuts.
 //    Unless access.User.may_see_whole_findings, landings.Stored.view leaves out a finding's
-//    inspector and reason, and rules.told_to_harvester leaves out a rest where they had no license.
+//    inspector and reason, and rules.told_to_harvester leaves out the cuts that they may not know.
 // 8. Tokens: access.wait_for_turn looks at the token again, and holds it until the commit.
 // 9. Deadlines: rules.accept. The database doesn't know the shore's date, so it has no rule for it.
 // 10. Reading corrections: GET /corrections pages all of access.visible_corrections, and main.tests

@@ -102,13 +102,15 @@ fn Landing.source(self) -> Text {
   if @breaches is none { "declared" } else { "found" }
 }
 
-// Without a license, they're told only what doesn't depend on anyone's cuts.
+// Without a license, they're told only what doesn't depend on anyone's cuts. A rest hides a
+// later cut.
 fn Landing.finding_for_harvester(self) -> Text {
   var told = @breaches else return "null"
   if told.has("not_licensed") {
     told.retain(code => code is "not_licensed" | "too_late" | "over_quota")
   }
 
+  if told.has("resting") { told.retain(code => code != "cut_since") }
   `{"inspector_id":null,"reason":null,"breaches":` + json.encode(told) + "}"
 }
 

@@ -270,16 +270,23 @@ pub fn is_clean_just_when_declarable(
 }
 
 // A rest tells of others' cuts, so rule 7 lets a harvester learn of it only where they're licensed.
+// They may learn of a later cut only if the section isn't resting.
 pub fn told_to_harvester(recorded: [Breach]) -> List<Breach> {
   claim result
     == if recorded.has(:not_licensed) {
       recorded.filter(breach => breach is :not_licensed | :too_late | :over_quota)
+    } else if recorded.has(:resting) {
+      recorded.filter(breach => breach != :cut_since)
     } else {
       recorded
     }
 
-  was_licensed = not recorded.has(:not_licensed)
-  recorded.filter(breach => was_licensed or breach is not :resting | :cut_since)
+  (was_licensed, was_resting) = (not recorded.has(:not_licensed), recorded.has(:resting))
+  recorded.filter(breach => match breach {
+    :resting => was_licensed
+    :cut_since => was_licensed and not was_resting
+    :not_licensed | :too_late | :over_quota => true
+  })
 }
 
 spec fn has_quota(section: Standing?) -> Bool {
