@@ -1,6 +1,7 @@
 import keys
 import tasks
-import server/scenarios { anonymous }
+import server/scenarios { Reply, TestClient, anonymous }
+import server/test_db
 import ./scene { add_person, admin, with_server, with_token }
 
 with scenarios
@@ -23,6 +24,52 @@ test "a token ends when it's replaced or revoked" {
     expect admin().post("/accounts/{ann.id}/token", "").status() == 201
     expect admin().delete("/accounts/{bo.id}/token").status() == 204
     expect ann.client.get("/me").status() == 401 and bo.client.get("/me").status() == 401
+  })
+}
+
+fn admin_with_key(key: Str) -> TestClient { admin().with_header("idempotency-key", key) }
+
+fn signs_in(issued: Reply) -> Bool {
+  expect issued.status() == 201
+  status = with_token("bo", issued.text_at("token")).get("/me").status()
+  expect status is 200 | 401
+  status == 200
+}
+
+test "a repeated revocation doesn't end a token that was issued since" {
+  with_server(() => {
+    path = "/accounts/{add_person("bo", :harvester).id}/token"
+    expect admin_with_key("one").delete(path).status() == 204
+    issued = admin().post(path, "")
+    expect admin_with_key("one").delete(path).status() == 204 and signs_in(issued)
+    expect admin_with_key("two").delete(path).status() == 204 and not signs_in(issued)
+  })
+}
+
+test "a repeated issue shows no token, and doesn't end the first" {
+  with_server(() => {
+    path = "/accounts/{add_person("bo", :harvester).id}/token"
+    (first, again) = (admin_with_key("one").post(path, ""), admin_with_key("one").post(path, ""))
+    expect again.status() == 409 and again.text_at("code") == "already_done"
+    expect not again.contains(first.text_at("token")) and signs_in(first)
+
+    // The key is kept, but no reply is, so the token isn't stored.
+    expect test_db.rows("select key from acted_once where body is null and response is null").size
+      == 1
+
+    second = admin_with_key("two").post(path, "")
+    expect signs_in(second) and not signs_in(first)
+    (third, fourth) = (admin().post(path, ""), admin().post(path, ""))
+    expect [second, third, fourth].map(issued => signs_in(issued)) == [false, false, true]
+  })
+}
+
+test "of several issues that arrive together under one key, one gives a token, which works" {
+  with_server(() => {
+    path = "/accounts/{add_person("bo", :harvester).id}/token"
+    replies = tasks.map_index(3, _ => admin_with_key("one").post(path, ""))
+    expect replies.map(reply => reply.status()).sorted() == [201, 409, 409]
+    expect replies.any(reply => reply.status() == 201 and signs_in(reply))
   })
 }
 
