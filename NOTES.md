@@ -28,6 +28,7 @@ None.
     beside a found load that it matches, even when they arrive together.
 13. A harvester is never shown a breach that wasn't recorded for that load, and is shown an empty list only
     if none was.
+14. A write that was saved changes nothing when it's repeated with its key within the day, on any route.
 
 ## Other rules
 - Seasons don't overlap, and are added in order. There may be days between them, when all is closed.

@@ -15,10 +15,8 @@ pub fn add_routes(edit router: http.Router<access.Bearer>) {
   router.read("GET /me", show_own_account)
   router.read("GET /accounts", list_accounts)
   router.change("POST /accounts", add_account)
-
-  // A token is never stored, so a retry can't be sent the same one. It gets a new one.
-  router.change("POST /accounts/:id/token", replace_token, key: :ignored)
-  router.change("DELETE /accounts/:id/token", revoke_token, key: :ignored)
+  router.change("POST /accounts/:id/token", replace_token)
+  router.change("DELETE /accounts/:id/token", revoke_token)
 }
 
 data Account is Json, Row { id: Id<Accounts>, name: Text, role: Role }
@@ -44,7 +42,8 @@ fn add_account(admin: Admin, edit tx: Tx, new: NewAccount) -> Created<Account> {
     """)))
 }
 
-// The account's last token stops working.
+// The account's last token stops working. A reply that has a token is never stored, so a retry gets
+// `already_done`.
 fn replace_token(admin: Admin, edit tx: Tx, id: Int) -> http.Response {
   token = auth.new_token()
   tx.must_change("update {admin.accounts()} set token_hash = {token.hash} where id = {id}")

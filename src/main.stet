@@ -23,6 +23,7 @@
 //     found_load_is_by_inspector, found_load_lists_its_breaches and landing_is_final.
 // 12. Matches: matches.stet, while writers take turns, and landing_is_not_counted_twice.
 // 13. A harvester's breaches: rules.told_to_harvester, which is given only the recorded ones.
+// 14. Retries: router.change saves each key with its write, and retries.tests repeats every route.
 
 import cores
 import keys

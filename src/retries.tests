@@ -83,3 +83,16 @@ test "a saved write changes nothing when it's repeated within the day, on any ro
     }
   })
 }
+
+test "a repeat doesn't show a quota that has since been deleted, or make it again" {
+  scene.with_shore(shore => {
+    reef = scene.new_section(shore.max, "Reef")
+    retrying = shore.max.with_header("idempotency-key", "quota 1")
+    id = scene.post_quota(retrying, 3, [reef], 1).int_at("id")
+    expect shore.max.delete("/quotas/{id}").status() == 204
+
+    before = tables()
+    again = scene.post_quota(retrying, 3, [reef], 1)
+    expect again.status() == 409 and again.text_at("code") == "already_done" and tables() == before
+  })
+}
