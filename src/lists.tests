@@ -40,3 +40,56 @@ test "a harvester's sections aren't listed for today when the day is given by a 
     expect pages.map(page => page.int_at("items.0.section_id")) == [shore.skerry, shore.voe]
   })
 }
+
+// What README.md says that each list takes, besides `after` and `limit`.
+fn filters_of(list: Str) -> List<Text> {
+  match list {
+    "/landings" => ["harvester_id", "quota_id", "source", "section_id", "from", "to"]
+    "/corrections" => ["landing_id", "overdraws"]
+    "/licenses" => ["harvester_id", "section_id"]
+    "/quotas" => ["season_id", "is_overdrawn"]
+    "/me/sections" => ["on"]
+    else => []
+  }
+}
+
+// This finds each list by itself, including any that's added later.
+test "no list is answered with part of its query ignored" {
+  with_small_shore(shore => {
+    bo = shore.bo.client
+    expect scene.post_landing(bo, shore.skerry, 0.2).int_at("id") == 1
+    reads = scenarios.served_routes()
+      .filter(((method, _)) => method == "GET")
+      .map(((_, pattern)) => pattern.replace(":id", "1"))
+    lists = reads.filter(path => bo.get(path).body.starts_with(`{"items":`))
+    expect lists.size >= 8
+
+    strays: List<Text> = ["x", "Limit", "limit[]", "limit.x", "filter"]
+    names = Set.of(lists.flat_map(list => filters_of(list)) + strays).keys()
+    for list in lists {
+      taken = filters_of(list) + ["after", "limit"]
+      for name in names.filter(name => not taken.has(name)) {
+        for query in ["{name}=1", "{name}=", name, "limit=0&{name}=1&{name}=2&y=3"] {
+          expect (list, unknown_name(bo.get("{list}?{query}"))) == (list, name)
+        }
+      }
+
+      // A name that it takes is read, since a value that means nothing is refused.
+      for name in taken {
+        refusal = bo.get("{list}?{name}=!")
+        expect refusal.status() == 400 and refusal.text_at("error").starts_with(name)
+        expect not refusal.contains("unknown_name")
+      }
+
+      expect bo.get("{list}?&%6Cimit=1&").status() == 200
+      expect unknown_name(bo.get("{list}?%78+%C3%A9=1")) == "x é"
+      for odd in ["=1", "%FF=1", "%00", "%", "?limit=1", "x".repeat(1000)] {
+        expect bo.get("{list}?{odd}").text_at("code") == "unknown_name"
+      }
+    }
+
+    for other in reads.filter(path => not lists.has(path)) {
+      expect bo.get("{other}?x=1").status() == 200
+    }
+  })
+}
