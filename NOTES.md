@@ -29,6 +29,7 @@ None.
 13. A harvester is never shown a breach that wasn't recorded for that load, and is shown an empty list only
     if none was.
 14. A write that was saved changes nothing when it's repeated with its key within the day, on any route.
+15. No list is answered with part of its query ignored.
 
 ## Other rules
 - Seasons don't overlap, and are added in order. There may be days between them, when all is closed.
@@ -62,6 +63,7 @@ None.
 - The breaches that a harvester is shown never change. Whether they may learn of a rest goes by their
   license when the load was recorded, so one that's issued or revoked later makes no difference.
 - A filter with an empty value, such as `?source=`, filters nothing.
+- If a list's query has both an unknown name and a bad value, the unknown name is what's refused.
 - A correction has `overdraws: true` if it took more from a quota and left it over its cap. That stays
   on the correction. The quota's `is_overdrawn` lasts, and its sections are closed, until it's back
   within its cap. Nothing carries over to the next season.

@@ -9,7 +9,7 @@ import server/row
 import server/row_ids { Id }
 import server/verbs { Verbs }
 import ./access { Accounts, Admin, Role, User }
-import ./fields { Name, Paging }
+import ./fields { Name, NamesOnly, NoFilter, Paging }
 
 pub fn add_routes(edit router: http.Router<access.Bearer>) {
   router.read("GET /me", show_own_account)
@@ -25,7 +25,7 @@ fn show_own_account(user: User) -> Account {
   row.required(db.find<Account>(access.visible_accounts(user), user.id))
 }
 
-fn list_accounts(user: User, paging: Paging) -> Page<Account> {
+fn list_accounts(user: User, _names: NamesOnly<NoFilter>, paging: Paging) -> Page<Account> {
   db.page<Account>(access.visible_accounts(user), "id", paging.page())
 }
 

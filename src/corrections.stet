@@ -11,7 +11,7 @@ import server/row
 import server/row_ids { Id }
 import server/verbs { Verbs }
 import ./access { Corrections, Inspector, User }
-import ./fields { Paging, Reason }
+import ./fields { NamesOnly, Paging, Reason }
 import ./ledger { Entry }
 import ./rules { Charge, Load, Refusal }
 import ./shore_time
@@ -34,7 +34,12 @@ pub data Correction is Json, Row {
 
 data Filter is http.Query { landing_id: Int?, overdraws: Bool? }
 
-fn list_corrections(user: User, filter: Filter, paging: Paging) -> Page<Correction> {
+fn list_corrections(
+  user: User,
+  _names: NamesOnly<Filter>,
+  filter: Filter,
+  paging: Paging,
+) -> Page<Correction> {
   var rows = access.visible_corrections(user)
   if filter.landing_id is some(id) { rows = rows.where("landing_id = {id}") }
   if filter.overdraws is some(wanted) { rows = rows.where("overdraws = {wanted}") }

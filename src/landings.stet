@@ -12,7 +12,7 @@ import server/row_ids { Id }
 import server/verbs { Verbs }
 import ./access { Declarant, Landings, User }
 import ./corrections { Correction }
-import ./fields { Paging }
+import ./fields { NamesOnly, Paging }
 import ./ledger { Entry }
 import ./matches
 import ./rules { Breach, Load, Source }
@@ -178,7 +178,13 @@ data Filter is http.Query {
   to: Date?,
 }
 
-fn list_landings(user: User, edit tx: Tx, filter: Filter, paging: Paging) -> Page<Landing> {
+fn list_landings(
+  user: User,
+  edit tx: Tx,
+  _names: NamesOnly<Filter>,
+  filter: Filter,
+  paging: Paging,
+) -> Page<Landing> {
   claim if succeeds and user.role == :harvester {
     every landing in result.items { is_fit_for_harvester(landing) }
   }

@@ -8,7 +8,7 @@ import server/http { Created }
 import server/row
 import server/verbs { Verbs }
 import ./access { Manager, User }
-import ./fields { Paging }
+import ./fields { NamesOnly, Paging }
 
 pub fn add_routes(edit router: http.Router<access.Bearer>) {
   router.read("GET /licenses", list_licenses)
@@ -30,7 +30,12 @@ License is Json { writes_null = true }
 
 data Filter is http.Query { harvester_id: Int?, section_id: Int? }
 
-fn list_licenses(user: User, filter: Filter, paging: Paging) -> Page<License> {
+fn list_licenses(
+  user: User,
+  _names: NamesOnly<Filter>,
+  filter: Filter,
+  paging: Paging,
+) -> Page<License> {
   var rows = access.visible_licenses(user)
   if filter.harvester_id is some(id) { rows = rows.where("harvester_id = {id}") }
   if filter.section_id is some(id) { rows = rows.where("section_id = {id}") }

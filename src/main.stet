@@ -24,6 +24,7 @@
 // 12. Matches: matches.stet, while writers take turns, and landing_is_not_counted_twice.
 // 13. A harvester's breaches: rules.told_to_harvester, which is given only the recorded ones.
 // 14. Retries: router.change saves each key with its write, and retries.tests repeats every route.
+// 15. Queries: each list takes a fields.NamesOnly, and lists.tests tries every list.
 
 import cores
 import keys

@@ -9,7 +9,7 @@ import server/row_ids { Id }
 import server/verbs { Verbs }
 import ./access { Manager, Quotas, User }
 import ./balance { Balance }
-import ./fields { Name, Paging }
+import ./fields { Name, NamesOnly, Paging }
 import ./weights { Cap, Tonnes }
 
 pub fn add_routes(edit router: http.Router<access.Bearer>) {
@@ -57,7 +57,7 @@ fn with_sections() -> sql.Rows<Stored> {
 
 data Filter is http.Query { season_id: Int?, is_overdrawn: Bool? }
 
-fn list_quotas(_: User, filter: Filter, paging: Paging) -> Page<Quota> {
+fn list_quotas(_: User, _names: NamesOnly<Filter>, filter: Filter, paging: Paging) -> Page<Quota> {
   var rows = with_sections()
   if filter.season_id is some(id) { rows = rows.where("season_id = {id}") }
   if filter.is_overdrawn is some(wanted) {

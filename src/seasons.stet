@@ -10,7 +10,7 @@ import server/row
 import server/row_ids { Id }
 import server/verbs { Verbs }
 import ./access { Manager, Seasons, User }
-import ./fields { DaysToDeclare, Name, Paging }
+import ./fields { DaysToDeclare, Name, NamesOnly, NoFilter, Paging }
 
 pub fn add_routes(edit router: http.Router<access.Bearer>) {
   router.read("GET /seasons", list_seasons)
@@ -50,7 +50,7 @@ fn Terms.as_season(self, id: Id<Seasons>) -> Season {
   }
 }
 
-fn list_seasons(_: User, paging: Paging) -> Page<Season> {
+fn list_seasons(_: User, _names: NamesOnly<NoFilter>, paging: Paging) -> Page<Season> {
   db.page<Season>(access.seasons(), "id", paging.page())
 }
 

@@ -7,7 +7,7 @@ import server/http { Created, Patch }
 import server/row_ids { Id }
 import server/verbs { Verbs }
 import ./access { Manager, Sections, User }
-import ./fields { FallowSeasons, Name, Paging }
+import ./fields { FallowSeasons, Name, NamesOnly, NoFilter, Paging }
 
 pub fn add_routes(edit router: http.Router<access.Bearer>) {
   router.read("GET /sections", list_sections)
@@ -22,7 +22,7 @@ fn name_taken() -> error.Error {
   error.conflict("Another section has that name.", code: "name_taken")
 }
 
-fn list_sections(_: User, paging: Paging) -> Page<Section> {
+fn list_sections(_: User, _names: NamesOnly<NoFilter>, paging: Paging) -> Page<Section> {
   db.page<Section>(access.sections(), "id", paging.page())
 }
 

@@ -8,7 +8,7 @@ import server/http
 import server/verbs { Verbs }
 import ./access { Harvester, Inspector }
 import ./balance { Balance }
-import ./fields { DaysToDeclare, FallowSeasons, Paging }
+import ./fields { DaysToDeclare, FallowSeasons, NamesOnly, Paging }
 import ./rules { Breach, Charge, Load, Quota, Refusal, SeasonId, Standing }
 import ./shore_time
 import ./weights { Cap, Tonnes }
@@ -141,7 +141,12 @@ fn SectionFacts.view(self) -> SectionView {
 
 data Day is http.Query { on: Date? }
 
-fn list_own_sections(harvester: Harvester, day: Day, paging: Paging) -> Page<SectionView> {
+fn list_own_sections(
+  harvester: Harvester,
+  _names: NamesOnly<Day>,
+  day: Day,
+  paging: Paging,
+) -> Page<SectionView> {
   rows = licensed_sections(harvester, day.on else shore_time.today())
   page = db.page<SectionFacts>(rows, "section_id", paging.page())
   Page { items: page.items.map(section => section.view()), next: page.next }
