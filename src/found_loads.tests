@@ -2,7 +2,7 @@
 import keys
 import tasks
 import server/scenarios { Reply, TestClient }
-import ./scene { Person, Shore, add_person, post_correction, post_landing }
+import ./scene { Person, Shore, add_person, post_correction, post_landing, refusal_of }
 import ./weights { Kilograms, Tonnes }
 
 with scenarios
@@ -82,8 +82,6 @@ fn breaches_told(harvester: TestClient, landing_id: Int) -> Text {
   expect harvester.get("/landings").body.contains(shown.body)
   shown.json_at("finding.breaches")
 }
-
-fn refusal_of(reply: Reply) -> Text { "{reply.status()} {reply.text_at("code")}" }
 
 test "a refused load that's found is charged past the cap, and keeps its finding when corrected" {
   with_bay(bay => {

@@ -1,7 +1,7 @@
 import keys
 import tasks
 import server/scenarios
-import ./scene { add_person, new_section, post_quota, post_season, with_server }
+import ./scene { add_person, new_section, post_quota, post_season, refusal_of, with_server }
 
 with scenarios
 with keys.Keys, KeyChecks = scene.server_keys()
@@ -53,5 +53,22 @@ test "a section is under one quota in a season, until that's deleted" {
 
     expect max.delete("/quotas/{max.get("/quotas").int_at("items.0.id")}").status() == 204
     expect post_quota(max, season, [voe, skerry], 1).status() == 201
+  })
+}
+
+test "a quota that was ever charged can't be deleted, even once its landing has moved" {
+  scene.with_small_shore(shore => {
+    max = shore.max
+    id = scene.post_landing(shore.bo.client, shore.skerry, 0.2, "2027-01-05").int_at("id")
+    expect refusal_of(max.delete("/quotas/3")) == "409 quota_in_use"
+
+    expect scene.post_correction(shore.ida, id, `"landed_on":"2026-06-01"`).status() == 201
+    for quota in [2, 3] {
+      expect refusal_of(max.delete("/quotas/{quota}")) == "409 quota_in_use"
+      expect max.get("/quotas/{quota}").json_at("section_ids") == "[1,2]"
+    }
+
+    expect max.delete("/quotas/1").status() == 204
+    expect max.delete("/quotas/1").status() == 404
   })
 }

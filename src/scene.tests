@@ -118,6 +118,8 @@ pub fn post_correction(inspector: TestClient, landing_id: Int, findings: Str) ->
   )
 }
 
+pub fn refusal_of(reply: Reply) -> Text { "{reply.status()} {reply.text_at("code")}" }
+
 // Follows `next` to the end of a list. `list` ends in `?` or `&`.
 pub fn read_pages(client: TestClient, list: Str, limit: Int) -> List<Reply> {
   var pages: List<Reply> = [], after = ""
