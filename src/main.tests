@@ -83,10 +83,19 @@ type Step =
   | revoke(license: u8)
   | move_season(season: u8, from: Day, until: Day)
   | set_deadline(season: u8, within_days: Few)
+  | add_season(from: Day, until: Day)
+  | remake_quota(quota: u8)
 
 // ## The model
 
-data Quota { season: Int, sections: List<Int>, cap_grams: Int = 8 }
+data Quota {
+  id: Int = 0,  // The server gives it.
+  season: Int,
+  sections: List<Int>,
+  cap_grams: Int = 8,
+  was_ever_charged: Bool = false,
+}
+
 data License { harvester: Harvester, section: Section, days: Days, is_revoked: Bool = false }
 
 data Landing {
@@ -116,7 +125,7 @@ fn Landing.finding_for_harvester(self) -> Text {
 
 data People { max: TestClient, ida: TestClient, harvesters: List<Person> }
 
-// A row's id on the server is one more than its index here.
+// A row's id on the server is one more than its index here, apart from a quota's.
 data Model {
   people: People,
   seasons: List<Days> = [days(1, 3), days(4, 5), days(7, 9), days(10, 10)],
@@ -227,6 +236,8 @@ fn Model.land(edit self, harvester: Harvester, haul: Haul, is_another: Bool = fa
     return
   }
 
+  quota = @quota_for(haul.section, haul.day) else panic("it wasn't refused")
+  @quotas[quota].was_ever_charged = true
   @landings.push(Landing { harvester, original: haul, current: haul })
   expect reply.status() == 201 and reply.json_at("original.dry_tonnes") == tonnes(haul.dry_grams())
 }
@@ -255,6 +266,7 @@ fn Model.find(edit self, harvester: Harvester?, haul: Haul, is_another: Bool = f
   if @left(quota) - haul.dry_grams() < 0 { breaches.push("over_quota") }
 
   expect reply.status() == 201 and reply.json_at("finding.breaches") == json.encode(breaches)
+  @quotas[quota].was_ever_charged = true
   @landings.push(Landing { harvester, breaches, original: haul, current: haul })
 }
 
@@ -276,6 +288,7 @@ fn Model.correct(edit self, at: Int, figures: Figures, found: Haul) {
 
   was_left = @left(quota)
   @landings[at].current = haul
+  @quotas[quota].was_ever_charged = true
   overdraws = @left(quota) < min(was_left, 0)
   @landings[at].flags.push(overdraws)
   @landings[at].corrections.push(reply.body)
@@ -283,8 +296,26 @@ fn Model.correct(edit self, at: Int, figures: Figures, found: Haul) {
 }
 
 fn Model.set_cap(edit self, at: Int, grams: Int) {
-  expect @people.max.patch("/quotas/{at + 1}", "\{\"cap_tonnes\":{tonnes(grams)}}").status() == 200
+  body = "\{\"cap_tonnes\":{tonnes(grams)}}"
+  expect @people.max.patch("/quotas/{@quotas[at].id}", body).status() == 200
   @quotas[at].cap_grams = grams
+}
+
+fn Model.post_quota(edit self, at: Int) {
+  (season_id, section_ids) = (@quotas[at].season + 1, @quotas[at].sections.map(index => index + 1))
+  @quotas[at].id = scene.post_quota(@people.max, season_id, section_ids, 0).int_at("id")
+  @set_cap(at, @quotas[at].cap_grams)
+}
+
+// Deletes it, and makes it again as the latest.
+fn Model.remake_quota(edit self, at: Int) {
+  reply = @people.max.delete("/quotas/{@quotas[at].id}")
+  if @quotas[at].was_ever_charged { return expect_refusal(reply, "quota_in_use") }
+
+  expect reply.status() == 204
+  deleted = @quotas.remove(at)
+  @quotas.push(deleted)
+  @post_quota(@quotas.size - 1)
 }
 
 fn Model.set_fallow(edit self, section: Section, seasons: Int) {
@@ -312,10 +343,24 @@ fn Model.move_season(edit self, at: Int, moved: Days) {
     @seasons[at].has(landing.current.day) and not moved.has(landing.current.day)
   })
 
-  is_allowed = is_in_order and not strands_a_landing
   body = json.object().put("starts_on", date(moved.first)).put("ends_on", date(moved.last)).finish()
-  expect @people.max.patch("/seasons/{at + 1}", body).status() == if is_allowed { 200 } else { 409 }
-  if is_allowed { @seasons[at] = moved }
+  reply = @people.max.patch("/seasons/{at + 1}", body)
+  if not is_in_order { return expect_refusal(reply, "seasons_out_of_order") }
+  if strands_a_landing { return expect_refusal(reply, "landing_outside_season") }
+
+  expect reply.status() == 200
+  @seasons[at] = moved
+}
+
+fn Model.add_season(edit self, new: Days) {
+  reply = scene.post_season(@people.max, date(new.first), date(new.last))
+  if @seasons.any(earlier => earlier.last >= new.first) {
+    return expect_refusal(reply, "seasons_out_of_order")
+  }
+
+  @seasons.push(new)
+  @within_days.push(7)
+  expect reply.int_at("id") == @seasons.size
 }
 
 fn Model.set_deadline(edit self, at: Int, within_days: Int) {
@@ -337,6 +382,8 @@ fn Model.take_step(edit self, step: Step) {
     :move_season(season, from, until) =>
       @move_season(Int(season) % @seasons.size, days(from, until))
     :set_deadline(season, within_days) => @set_deadline(Int(season) % @seasons.size, within_days)
+    :add_season(from, until) => @add_season(days(from, until))
+    :remake_quota(quota) => @remake_quota(Int(quota) % @quotas.size)
   }
 }
 
@@ -429,11 +476,7 @@ fn set_up() -> Model {
   }
 
   for section, seasons in model.fallow { _ = scene.new_section(max, "Section {section}", seasons) }
-  for at, quota in copy model.quotas {
-    _ = scene.post_quota(max, quota.season + 1, quota.sections.map(section => section + 1), 0)
-    model.set_cap(at, quota.cap_grams)
-  }
-
+  for at in 0..model.quotas.size { model.post_quota(at) }
   for section in 0..3 { model.license(0, section, days(0, 10)) }
 
   // Bo's lapse in the middle of a season, and on the first and last day of one.
@@ -566,6 +609,38 @@ test "it agrees on each rest when a fallow period is set after the cuts, in any 
   })
 }
 
+test "it agrees as a season with a landing is given each pair of dates, and as one is added" {
+  set_time_limit(5m)
+  compare(model => {
+    haul = Haul { section: 0, day: 4, wet_grams: 1, water: :half }
+    model.land(0, haul)
+    if each(false, true) { model.correct(0, :wet, Haul { ..haul, wet_grams: 0 }) }
+    model.move_season(0, days(1, 2))
+    for first in 0..=10 {
+      for last in first..=10 { model.move_season(1, days(first, last)) }
+    }
+
+    model.move_season(2, days(7, 7))
+    model.move_season(3, days(8, 9))
+    for first in 0..=10 { model.add_season(days(first, 10)) }
+    expect model.seasons == [days(1, 2), days(4, 6), days(7, 7), days(8, 9), days(10, 10)]
+  })
+}
+
+test "it agrees on which quotas can be deleted, after a landing has passed through some" {
+  set_time_limit(5m)
+  compare(model => {
+    haul = Haul { section: 2, day: 1, wet_grams: 1, water: :half }
+    if each(false, true) { model.find(none, haul) } else { model.land(0, haul) }
+
+    // It's voided as it reaches the second quota, and then leaves that too.
+    model.correct(0, :all_four, Haul { ..haul, day: 4, wet_grams: 0 })
+    model.correct(0, :day, Haul { ..haul, day: 7 })
+    for at in reverse 0..model.quotas.size { model.remake_quota(at) }
+    expect model.quotas.map(quota => quota.id) == [2, 4, 5, 7, 8, 9]
+  })
+}
+
 fn random_step(edit rng: random.Rng) -> Step {
   (harvester, section, row) = (rng.below(2), rng.below(3), u8(rng.below(256)))
   (day, other_day) = (rng.below(11), rng.below(11))
@@ -576,7 +651,7 @@ fn random_step(edit rng: random.Rng) -> Step {
     water: Water.all[rng.below(Water.all.size)],
   }
 
-  match rng.below(27) {
+  match rng.below(29) {
     0..=6 => :land(harvester, haul, rng.below(4) == 0)
     7..=11 => :correct(row, Figures.all[rng.below(Figures.all.size)], haul)
     12 => :correct(row, :wet, Haul { ..haul, wet_grams: 0 })
@@ -587,6 +662,8 @@ fn random_step(edit rng: random.Rng) -> Step {
     17..=18 => :set_deadline(row, rng.below(10))
     19..=22 => :find(harvester, haul, rng.below(4) == 0)
     23 => :find(none, haul, false)
+    24 => :add_season(day, other_day)
+    25 => :remake_quota(row)
     else => :move_season(row, day, min(day + rng.below(4), 10))
   }
 }
