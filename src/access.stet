@@ -326,6 +326,7 @@ pub fn Inspector.found_loads(self) -> sql.Writable<Landings, sql.Everyone> {
 }
 
 pub fn Inspector.landings(self) -> sql.Rows<Landings> { Landings.rows().read_only() }
+pub fn Manager.landings(self) -> sql.Rows<Landings> { Landings.rows().read_only() }
 
 pub fn Harvester.landings(self) -> sql.Rows<Landings> {
   Landings.rows().read_only().where("harvester_id = {@id}")
@@ -349,6 +350,8 @@ Charges is tables.Shared {
   name = "charge"
   fixed = ["landing_id"]
 }
+
+pub fn Manager.charges(self) -> sql.Rows<Charges> { Charges.rows().read_only() }
 
 // These go by the latest correction, if there is one.
 pub fn is_charged_to(quota_id: Int) -> sql.Where<Landings> {
@@ -394,6 +397,7 @@ pub Corrections is row_ids.Table {
 }
 
 pub fn Inspector.corrections(self) -> sql.Rows<Corrections> { Corrections.rows().read_only() }
+pub fn Manager.corrections(self) -> sql.Rows<Corrections> { Corrections.rows().read_only() }
 
 pub fn Inspector.writable_corrections(self) -> sql.Writable<Corrections, sql.Everyone> {
   Corrections.rows()

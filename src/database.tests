@@ -305,7 +305,8 @@ test "a voided landing that's already outside its season blocks nothing, and can
     expect post_correction(ivo, 1, `"wet_kg":1000`).text_at("code") == "no_quota"
 
     expect max.patch("/seasons/1", `{"ends_on":"2027-03-01"}`).status() == 200
-    expect max.patch("/seasons/1", `{"ends_on":"2027-02-28"}`).status() == 409
+    expect scene.refusal_of(max.patch("/seasons/1", `{"ends_on":"2027-02-28"}`))
+      == "409 landing_outside_season"
     expect post_correction(ivo, 1, `"wet_kg":1000`).status() == 201
   })
 }

@@ -118,8 +118,23 @@ fn change_quota(manager: Manager, edit tx: Tx, id: Int, patch: Patch<Terms>) -> 
   row.required(tx.find<Stored>(with_sections(), id)).view()
 }
 
-// This is how to mend a wrong group. Foreign keys refuse it once anything has been charged.
+// It asks for a `min`, which uses the index, where `exists` may read every landing.
+fn was_ever_charged(manager: Manager, edit tx: Tx, id: Int) -> Bool {
+  row.required(tx.one<Bool>("""
+    select (select min(section_id) from {manager.landings()} where quota_id = {id}) is not null
+      or (select min(section_id) from {manager.corrections()} where quota_id = {id}) is not null
+    """))
+}
+
+// This is how to mend a wrong group.
 fn delete_quota(manager: Manager, edit tx: Tx, id: Int) {
+  if was_ever_charged(manager, edit tx, id) {
+    fail error.conflict(
+      "A quota can't be deleted once a landing has been charged to it.",
+      code: "quota_in_use",
+    )
+  }
+
   tx.execute("delete from {manager.quota_sections()} where quota_id = {id}")
   tx.must_change("delete from {manager.quotas()} where id = {id}")
 }

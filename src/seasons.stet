@@ -54,12 +54,12 @@ fn list_seasons(_: User, _names: NamesOnly<NoFilter>, paging: Paging) -> Page<Se
   db.page<Season>(access.seasons(), "id", paging.page())
 }
 
-// The database refuses a season that doesn't start after the last one ends.
 fn add_season(manager: Manager, edit tx: Tx, new: Terms) -> Created<Season> {
   new.check()
   id = row.required(tx.one<Int>("select coalesce(max(id), 0) + 1 from {access.seasons()}"))
   season = new.as_season(Id(id))
   tx.insert(manager.seasons(), season)
+  check_order(edit tx, id, new)
   Created(season)
 }
 
@@ -75,5 +75,40 @@ fn change_season(manager: Manager, edit tx: Tx, id: Int, patch: Patch<Terms>) ->
   terms.check()
   after = terms.as_season(before.id)
   tx.save(manager.seasons(), before, after)
+  check_order(edit tx, id, terms)
+  check_landings_stay(manager, edit tx, before, terms)
   after
+}
+
+// ## Conflicts
+// The database would refuse these too, but with no code. They're checked after the write, so that
+// a value which it can't hold still gets 400 first.
+
+fn check_order(edit tx: Tx, id: Int, terms: Terms) {
+  clash = tx.one<Int>("""
+    select id from {access.seasons()}
+    where (id < {id} and ends_on >= {terms.starts_on}) or (id > {id} and starts_on <= {terms.ends_on})
+    limit 1
+    """)
+  if clash is not none {
+    fail error.conflict(
+      "Each season has to start after the one before it ends.",
+      code: "seasons_out_of_order",
+    )
+  }
+}
+
+// Voided landings count, apart from any that an earlier release had already left outside.
+fn check_landings_stay(manager: Manager, edit tx: Tx, before: Season, terms: Terms) {
+  would_leave_one = row.required(tx.one<Bool>("""
+    select coalesce(min(landed_on) < {terms.starts_on} or max(landed_on) > {terms.ends_on}, false)
+    from {manager.charges()}
+    where season_id = {before.id} and landed_on between {before.starts_on} and {before.ends_on}
+    """))
+  if would_leave_one {
+    fail error.conflict(
+      "That would leave a landing outside its season.",
+      code: "landing_outside_season",
+    )
+  }
 }
