@@ -248,7 +248,7 @@ def fill_quota(quota, harvester, each):
         {"".join(f"alter table {table} enable trigger user;" for table in tables)}
         update quota set used_tonnes = (select sum(dry_tonnes) from charge where quota_id = quota.id)
         where id = {quota};
-        analyze""")
+        analyze {", ".join(tables)}""")
 
 
 def delete_a_quota_beside_many_landings(manager, harvesters):
