@@ -1,8 +1,7 @@
 // Repeats a write on every route, once the records have moved on from how it left them.
 import keys
 import server/scenarios { Reply, TestClient }
-import server/test_db
-import ./scene { Shore, add_person }
+import ./scene { Shore, add_person, tables }
 
 with scenarios
 with keys.Keys, KeyChecks = scene.server_keys()
@@ -43,17 +42,6 @@ fn writes(shore: Shore, account_id: Int, round: Int) -> List<Write> {
     Write { client: ida, route: "POST /found-loads", members: "{load},'reason':'On the pier'" },
     Write { client: ida, route: "POST /landings/:id/corrections", members: correction },
   ]
-}
-
-// A digest of each of the program's tables. A row's `xmin` changes even if it's written as it was.
-fn tables() -> List<List<Text?>> {
-  test_db.rows("""
-    select tablename::text, md5(query_to_xml(
-      format('select xmin::text, t::text from %I t order by 2', tablename), false, false, '')::text)
-    from pg_tables
-    where schemaname = 'public' and tablename <> 'acted_once' and left(tablename, 3) <> 'st_'
-    order by tablename
-    """)
 }
 
 test "a saved write changes nothing when it's repeated within the day, on any route" {

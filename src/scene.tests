@@ -120,6 +120,17 @@ pub fn post_correction(inspector: TestClient, landing_id: Int, findings: Str) ->
 
 pub fn refusal_of(reply: Reply) -> Text { "{reply.status()} {reply.text_at("code")}" }
 
+// A digest of each of the program's tables. A row's `xmin` changes even if it's written as it was.
+pub fn tables() -> List<List<Text?>> {
+  test_db.rows("""
+    select tablename::text, md5(query_to_xml(
+      format('select xmin::text, t::text from %I t order by 2', tablename), false, false, '')::text)
+    from pg_tables
+    where schemaname = 'public' and tablename <> 'acted_once' and left(tablename, 3) <> 'st_'
+    order by tablename
+    """)
+}
+
 // Follows `next` to the end of a list. `list` ends in `?` or `&`.
 pub fn read_pages(client: TestClient, list: Str, limit: Int) -> List<Reply> {
   var pages: List<Reply> = [], after = ""

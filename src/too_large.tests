@@ -1,7 +1,10 @@
 // A request's body may have 65,536 bytes, and no more.
 import json
 import keys
+import tasks
 import server/scenarios { Reply, TestClient, anonymous }
+import server/test_db
+import ./access { Role }
 import ./scene { Person, add_person }
 
 with scenarios
@@ -102,5 +105,87 @@ test "a body that's too large doesn't use up its key, or get that key's first an
     expect first.status() == 201 and answer(again) == answer(first)
     expect answer(ann.post("/landings", load.pad_end(limit + 1))) == too_large
     expect ann.get("/landings").int_at("items.size") == 2 and office.used() == "0.400000"
+  })
+}
+
+// Who README.md says may use a route.
+fn may_call(role: Role, method: Str, pattern: Str) -> Bool {
+  if method == "GET" { return pattern != "/me/sections" or role == :harvester }
+
+  role == match pattern {
+    "/accounts" | "/accounts/:id/token" => Role.admin
+    "/landings" => :harvester
+    "/found-loads" | "/landings/:id/corrections" => :inspector
+    else => :manager
+  }
+}
+
+// This finds each route by itself, including any that's added later.
+test "on every route, a body that's too large gets 413 if its caller may call, and changes nothing" {
+  set_time_limit(5m)
+  is_chunked = each(false, true)
+  with_office(office => {
+    revoked = add_person("rex", :manager)
+    expect scene.admin().delete("/accounts/{revoked.id}/token").status() == 204
+    callers: List<(Role?, TestClient)> = [
+      (none, anonymous()),
+      (none, revoked.client),
+      (Role.harvester, office.ann.client),
+      (Role.inspector, office.ida),
+      (Role.manager, office.max),
+      (Role.admin, scene.admin()),
+    ]
+
+    (before, body) = (scene.tables(), `{}`.pad_end(limit + 1))
+    for (method, pattern) in scenarios.served_routes() {
+      // Those that exist include license 1, the quota that could be deleted, and Ann's account.
+      ids: List<Int> = if pattern.contains(":id") { [1, 2, office.ann.id, 999] } else { [1] }
+      for path in ids.map(id => pattern.replace(":id", "{id}")) {
+        for (role, caller) in callers {
+          client = caller.with_header("idempotency-key", "one")
+          reply = if is_chunked {
+            call_in_chunks(client, method, path, body)
+          } else {
+            client.call(method, path, body)
+          }
+
+          sent = "{client.name}: {method} {path}"
+          if pattern == "/healthz" or (role is some(held) and may_call(held, method, pattern)) {
+            expect (sent, answer(reply)) == (sent, too_large)
+          } else if role is none {
+            expect (sent, reply.status()) == (sent, 401)
+          } else {
+            expect (sent, scene.refusal_of(reply)) == (sent, "403 wrong_role")
+          }
+        }
+      }
+    }
+
+    expect scene.tables() == before and test_db.rows("select key from acted_once").is_empty()
+    expect office.ann.client.get("/me").status() == 200
+  })
+}
+
+test "a token that ends while too many chunks are arriving gets 401, on every write" {
+  set_time_limit(5m)
+  with_office(_ => {
+    for (method, pattern) in scenarios.served_routes() {
+      for role in [Role.harvester, :inspector, :manager] {
+        if method == "GET" or not may_call(role, method, pattern) { continue }
+
+        (person, path) = (add_person(role.name, role), pattern.replace(":id", "1"))
+        slow = person.client.with_slow_body(1s)
+        (write, _) = tasks.all(
+          () => call_in_chunks(slow, method, path, `{}`.pad_end(limit + 1)),
+          () => {
+            scenarios.wait(500ms)
+            expect scene.admin().delete("/accounts/{person.id}/token").status() == 204
+          },
+        )
+
+        expect (pattern, write.status()) == (pattern, 401)
+        expect write.text_at("code") == "token_ended"
+      }
+    }
   })
 }

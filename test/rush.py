@@ -2,6 +2,7 @@
 """Runs two copies of the built server on one database, and has a crowd race for one quota."""
 import collections
 import concurrent.futures
+import contextlib
 import datetime
 import decimal
 import json
@@ -19,10 +20,16 @@ DAY = str(datetime.date.today() - datetime.timedelta(days=2))
 
 
 def call(token, method, path, body=None, copy=0):
+    data = None if body is None else json.dumps(body, separators=(",", ":")).encode()
+    return call_with_bytes(token, method, path, data, copy)
+
+
+def call_with_bytes(token, method, path, data, copy=0):
+    """If `data` is an iterator, it's sent in chunks."""
     request = urllib.request.Request(
         f"http://127.0.0.1:{PORTS[copy]}{path}",
         method=method,
-        data=None if body is None else json.dumps(body, separators=(",", ":")).encode(),
+        data=data,
         headers={"authorization": f"Bearer {token}", "content-type": "application/json"},
     )
     try:
@@ -55,7 +62,7 @@ def read_all(token, path, query=""):
 
 
 def run_sql(statements):
-    subprocess.run(["psql", "-Xq", "-c", statements, os.environ["DATABASE_URL"]], check=True)
+    return subprocess.check_output(["psql", "-XqAt", "-c", statements, os.environ["DATABASE_URL"]])
 
 
 def wait_until_up(copy):
@@ -213,6 +220,59 @@ def revoke_in_a_rush(manager):
     assert used() == used_by_then
 
 
+@contextlib.contextmanager
+def holding(lock):
+    """Keeps that statement's lock, in a transaction of its own."""
+    command = ["psql", "-XqAt", "-v", "ON_ERROR_STOP=1", os.environ["DATABASE_URL"]]
+    with subprocess.Popen(command, stdin=subprocess.PIPE, stdout=subprocess.PIPE, text=True) as psql:
+        print(f"begin; {lock};", file=psql.stdin, flush=True)
+        assert psql.stdout.readline()
+        yield
+
+
+def wait_until_blocked(count, reply):
+    """Waits until that many transactions are waiting for a lock. The request mustn't be answered first."""
+    blocked = "select count(*) from pg_stat_activity where datname = current_database() and wait_event_type = 'Lock'"
+    while int(run_sql(blocked)) < count:
+        assert not reply.done(), reply.result()
+
+
+def revoke_during_a_write(manager):
+    """A revocation isn't answered while a write that was let in with that token has yet to be saved."""
+    id, token = add_person("harvester")
+    quota, sections = set_up(manager, [(id, token)], "Sea lace", 1)
+    load = dict(section_id=sections[0], landed_on=DAY, wet_kg=1000, water_fraction=0.8)
+
+    with concurrent.futures.ThreadPoolExecutor() as pool:
+        with holding(f"select id from quota where id = {quota} for update"):
+            declaration = pool.submit(call, token, "POST", "/landings", load)
+            wait_until_blocked(1, declaration)
+            revocation = pool.submit(call, ADMIN, "DELETE", f"/accounts/{id}/token", None, 1)
+            wait_until_blocked(2, revocation)
+
+    assert (declaration.result()[0], revocation.result()[0]) == (201, 204)
+    assert call(token, "POST", "/landings", load)[0] == 401
+
+
+def send_too_much(manager, harvesters):
+    """Each is refused while another writer has the turn, and whether or not its size is stated."""
+    quota, sections = set_up(manager, harvesters, "Sea belt", 1)
+    load = json.dumps(dict(section_id=sections[0], landed_on=DAY, wet_kg=1000, water_fraction=0.8)).encode()
+    too_many = [load.ljust(size) for size in [65_537, 2_000_000, 20_000_000]]
+
+    def declare(n):
+        body = too_many[n % 3]
+        return call_with_bytes(harvesters[n % 20][1], "POST", "/landings", iter([body]) if n % 2 else body, n // 2 % 2)
+
+    with holding("select pg_advisory_xact_lock(1, 1)"), concurrent.futures.ThreadPoolExecutor(20) as pool:
+        replies = list(pool.map(declare, range(60)))
+    assert replies == [(413, dict(error="the request is too large"))] * 60, replies
+
+    for body in [load.ljust(65_536), iter([load.ljust(65_536)])]:
+        assert call_with_bytes(harvesters[0][1], "POST", "/landings", body)[0] == 201
+    assert call(manager, "GET", f"/quotas/{quota}")[1]["used_tonnes"] == decimal.Decimal("0.4")
+
+
 def misbehave(manager, harvesters):
     """Neither a client that stalls nor one that floods may keep others from their turn."""
     _, sections = set_up(manager, harvesters, "Wrack", 1)
@@ -227,6 +287,7 @@ def misbehave(manager, harvesters):
 
     statuses = [call(rogue, "POST", "/landings", load, 1)[0] for _ in range(1001)]
     assert statuses == [403] * 1000 + [429], collections.Counter(statuses)
+    assert call_with_bytes(rogue, "POST", "/landings", b"{}".ljust(65_537), 1)[0] == 429
     assert call(harvesters[0][1], "POST", "/landings", load, 1)[0] == 201
 
 
@@ -293,7 +354,9 @@ try:
     list_the_largest_pages(manager, inspector)
     list_the_largest_findings(manager, inspector)
     revoke_in_a_rush(manager)
+    revoke_during_a_write(manager)
     misbehave(manager, harvesters)
+    send_too_much(manager, harvesters)
     delete_a_quota_beside_many_landings(manager, harvesters)
 finally:
     for server in servers:
