@@ -30,6 +30,7 @@ None.
     if none was.
 14. A write that was saved changes nothing when it's repeated with its key within the day, on any route.
 15. No list is answered with part of its query ignored.
+16. A request that's too large changes nothing, and never gets a 500, on any route.
 
 ## Other rules
 - Seasons don't overlap, and are added in order. There may be days between them, when all is closed.
@@ -43,6 +44,7 @@ None.
   no change, and can be restored once a season covers its date.
 - A section is under at most one quota in a season, and is closed if it has none.
 - A quota's sections can't be changed. It can be deleted and made again until its first landing.
+  Deleting it may take longer the more sections it has.
 - A cap can be cut to below what's been used. The quota then shows as overdrawn.
 - Both dates of a season or a license are included. A revoked license allows no further declaration,
   even of a load that was landed before it was revoked.
@@ -71,8 +73,8 @@ None.
 - Correcting `wet_kg` to 0 voids a landing: it's charged nothing, and causes no rest.
 - A correction that changes nothing is refused, and so is one that moves a landing into the future.
 - A figure with too many decimal places is refused, and not rounded. A water fraction is under 1.
-- The limits are 100,000 tonnes wet for a load, 100 million for a cap, 1,000 fallow seasons, 64 KiB for
-  a request, and 1,000 declarations an hour for each harvester on each copy of the server.
+- The limits are 100,000 tonnes wet for a load, 100 million for a cap, 1,000 fallow seasons, and 1,000
+  declarations an hour for each harvester on each copy of the server. One that's too large counts as one.
 - Accounts are made by a fourth role, the admin, who writes nothing else. The admin sees each token
   that they issue, so could act as anyone, and is trusted as much as an inspector.
 - A harvester may learn what rule 7 lists, and no more. A shared balance is live, so someone who watches

@@ -25,6 +25,8 @@
 // 13. A harvester's breaches: rules.told_to_harvester, which is given only the recorded ones.
 // 14. Retries: router.change saves each key with its write, and retries.tests repeats every route.
 // 15. Queries: each list takes a fields.NamesOnly, and lists.tests tries every list.
+// 16. Size: max_body, below. A caller's admit has to work in a read-only transaction too
+//     (access.stet), and too_large.tests tries every route.
 
 import cores
 import keys
