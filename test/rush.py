@@ -239,19 +239,19 @@ def wait_until_blocked(count, reply):
 
 def revoke_during_a_write(manager):
     """A revocation isn't answered while a write that was let in with that token has yet to be saved."""
-    id, token = add_person("harvester")
-    quota, sections = set_up(manager, [(id, token)], "Sea lace", 1)
-    load = dict(section_id=sections[0], landed_on=DAY, wet_kg=1000, water_fraction=0.8)
+    # It's a manager's write, since a landing's foreign key would lock the account's row anyway.
+    id, token = add_person("manager")
+    quota, _ = set_up(manager, [], "Sea lace", 1)
 
     with concurrent.futures.ThreadPoolExecutor() as pool:
         with holding(f"select id from quota where id = {quota} for update"):
-            declaration = pool.submit(call, token, "POST", "/landings", load)
-            wait_until_blocked(1, declaration)
+            change = pool.submit(call, token, "PATCH", f"/quotas/{quota}", dict(cap_tonnes=2))
+            wait_until_blocked(1, change)
             revocation = pool.submit(call, ADMIN, "DELETE", f"/accounts/{id}/token", None, 1)
             wait_until_blocked(2, revocation)
 
-    assert (declaration.result()[0], revocation.result()[0]) == (201, 204)
-    assert call(token, "POST", "/landings", load)[0] == 401
+    assert (change.result()[0], revocation.result()[0]) == (200, 204)
+    assert call(token, "PATCH", f"/quotas/{quota}", dict(cap_tonnes=3))[0] == 401
 
 
 def send_too_much(manager, harvesters):
