@@ -15,17 +15,17 @@
 //    route, and standings.stet ends with two proofs about others' cuts.
 //    Unless access.User.may_see_whole_findings, landings.Stored.view leaves out a finding's
 //    inspector and reason, and rules.told_to_harvester leaves out the cuts that they may not know.
+//    GET /corrections pages all of access.visible_corrections, and main.tests reads each landing's
+//    that way. A landing's own reply holds only landings.LatestCorrections.
 // 8. Tokens: access.wait_for_turn looks at the token again, and holds it until the commit.
 // 9. Deadlines: rules.accept. The database doesn't know the shore's date, so it has no rule for it.
-// 10. Reading corrections: GET /corrections pages all of access.visible_corrections, and main.tests
-//     reads each landing's that way. A landing's own reply holds only landings.LatestCorrections.
-// 11. Found loads: only an Inspector can write one, and rules.assess lists its breaches, under
+// 10. Found loads: only an Inspector can write one, and rules.assess lists its breaches, under
 //     found_load_is_by_inspector, found_load_lists_its_breaches and landing_is_final.
-// 12. Matches: matches.stet, while writers take turns, and landing_is_not_counted_twice.
-// 13. A harvester's breaches: rules.told_to_harvester, which is given only the recorded ones.
-// 14. Retries: router.change saves each key with its write, and retries.tests repeats every route.
-// 15. Queries: each list takes a fields.NamesOnly, and lists.tests tries every list.
-// 16. Size: max_body, below. A caller's admit has to work in a read-only transaction too
+// 11. Matches: matches.stet, while writers take turns, and landing_is_not_counted_twice.
+// 12. A harvester's breaches: rules.told_to_harvester, which is given only the recorded ones.
+// 13. Retries: router.change saves each key with its write, and retries.tests repeats every route.
+// 14. Queries: each list takes a fields.NamesOnly, and lists.tests tries every list.
+// 15. Size: max_body, below. A caller's admit has to work in a read-only transaction too
 //     (access.stet), and too_large.tests tries every route.
 
 import cores
