@@ -6,6 +6,7 @@ import server/request_search
 import server/scenarios
 import server/test_db
 import ./scene { add_person, with_server }
+import ./test_shore { Haul, post_found_load, post_landing, with_shore }
 
 with scenarios
 with keys.Keys, KeyChecks = scene.server_keys()
@@ -32,13 +33,14 @@ fn set_up_harvester(name: Str) -> Customer {
     "",
   )
 
+  haul = Haul { section_id: section, on: "2027-03-01", wet_kg: 2500, harvester_id: harvester.id }
   for _ in 0..2 {
     _ = scene.post_license(manager, harvester.id, section)
-    landing = scene.post_landing(harvester.client, section, 0.5).int_at("id")
+    landing = post_landing(harvester.client, haul).int_at("id")
     _ = scene.post_correction(inspector, landing, `"wet_kg":900,"water_fraction":0.6`)
   }
 
-  found = scene.post_found_load(inspector, harvester.id, section, 0.5, "2027-02-28").int_at("id")
+  found = post_found_load(inspector, Haul { ..haul, on: "2027-02-28" }).int_at("id")
   _ = scene.post_correction(inspector, found, `"wet_kg":900`)
 
   for list in ["/licenses", "/landings", "/corrections"] {
@@ -90,7 +92,7 @@ test "no request gets a 500" (seed: sim.Seed) {
 test "no write gets in once its token has been revoked or replaced, though it began before" {
   set_time_limit(5m)
   (ending, ended) = each(("DELETE", 204), ("POST", 201))
-  scene.with_shore(_ => {
+  with_shore(_ => {
     for (method, pattern) in scenarios.served_routes() {
       if method == "GET" or pattern.starts_with("/accounts") { continue }
 

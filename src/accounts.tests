@@ -3,6 +3,7 @@ import tasks
 import server/scenarios { Reply, TestClient, anonymous }
 import server/test_db
 import ./scene { add_person, admin, with_server, with_token }
+import ./test_shore { post_landing, with_shore }
 
 with scenarios
 with Keys, keys.KeyChecks = scene.server_keys()
@@ -74,9 +75,9 @@ test "of several issues that arrive together under one key, one gives a token, w
 }
 
 test "a correction that's still arriving when its inspector's token is revoked isn't saved" {
-  scene.with_shore(shore => {
+  with_shore(shore => {
     ivo = add_person("ivo", :inspector)
-    id = scene.post_landing(shore.ann.client, shore.skerry, 2).int_at("id")
+    id = post_landing(shore.ann).int_at("id")
     (correction, revocation) = tasks.all(
       () => scene.post_correction(ivo.client.with_slow_body(1s), id, `"wet_kg":0`),
       () => {
@@ -86,7 +87,7 @@ test "a correction that's still arriving when its inspector's token is revoked i
     )
 
     expect revocation.status() == 204
-    expect correction.status() == 401 and shore.used() == 2
+    expect correction.status() == 401 and shore.used() == 0.2
   })
 }
 

@@ -1,6 +1,7 @@
 import keys
 import server/scenarios { Reply, anonymous }
-import ./scene { with_small_shore }
+import ./scene
+import ./test_shore { bo_id, north, post_landing, south, with_shore }
 
 with scenarios
 with keys.Keys, KeyChecks = scene.server_keys()
@@ -12,7 +13,7 @@ fn unknown_name(reply: Reply) -> Text {
 }
 
 test "a filter that a list doesn't take is refused, and the first is named" {
-  with_small_shore(shore => {
+  with_shore(shore => {
     max = shore.max
     for path in [
       "/landings?season_id=1",
@@ -31,13 +32,14 @@ test "a filter that a list doesn't take is refused, and the first is named" {
 }
 
 test "a harvester's sections aren't listed for today when the day is given by a wrong name" {
-  with_small_shore(shore => {
+  with_shore(shore => {
+    shore.license(bo_id, "2026-01-01", "2026-12-31")
     path = "/me/sections?date=2026-06-01"
-    expect unknown_name(shore.ann.client.get(path)) == "date"
+    expect unknown_name(shore.bo.get(path)) == "date"
     expect shore.max.get(path).status() == 403 and anonymous().get(path).status() == 401
 
-    pages = scene.read_pages(shore.ann.client, "/me/sections?on=2026-06-01&", limit: 1)
-    expect pages.map(page => page.int_at("items.0.section_id")) == [shore.skerry, shore.voe]
+    pages = scene.read_pages(shore.bo, "/me/sections?on=2026-06-01&", limit: 1)
+    expect pages.map(page => page.int_at("items.0.section_id")) == [north, south]
   })
 }
 
@@ -55,13 +57,13 @@ fn filters_of(list: Str) -> List<Text> {
 
 // This finds each list by itself, including any that's added later.
 test "no list is answered with part of its query ignored" {
-  with_small_shore(shore => {
-    bo = shore.bo.client
-    expect scene.post_landing(bo, shore.skerry, 0.2).int_at("id") == 1
+  with_shore(shore => {
+    ann = shore.ann
+    expect post_landing(ann).int_at("id") == 1
     reads = scenarios.served_routes()
       .filter(((method, _)) => method == "GET")
       .map(((_, pattern)) => pattern.replace(":id", "1"))
-    lists = reads.filter(path => bo.get(path).body.starts_with(`{"items":`))
+    lists = reads.filter(path => ann.get(path).body.starts_with(`{"items":`))
     expect lists.size >= 8
 
     strays: List<Text> = ["x", "Limit", "limit[]", "limit.x", "filter"]
@@ -70,26 +72,26 @@ test "no list is answered with part of its query ignored" {
       taken = filters_of(list) + ["after", "limit"]
       for name in names.filter(name => not taken.has(name)) {
         for query in ["{name}=1", "{name}=", name, "limit=0&{name}=1&{name}=2&y=3"] {
-          expect (list, unknown_name(bo.get("{list}?{query}"))) == (list, name)
+          expect (list, unknown_name(ann.get("{list}?{query}"))) == (list, name)
         }
       }
 
       // A name that it takes is read, since a value that means nothing is refused.
       for name in taken {
-        refusal = bo.get("{list}?{name}=!")
+        refusal = ann.get("{list}?{name}=!")
         expect refusal.status() == 400 and refusal.text_at("error").starts_with(name)
         expect not refusal.contains("unknown_name")
       }
 
-      expect bo.get("{list}?&%6Cimit=1&").status() == 200
-      expect unknown_name(bo.get("{list}?%78+%C3%A9=1")) == "x é"
+      expect ann.get("{list}?&%6Cimit=1&").status() == 200
+      expect unknown_name(ann.get("{list}?%78+%C3%A9=1")) == "x é"
       for odd in ["=1", "%FF=1", "%00", "%", "?limit=1", "x".repeat(1000)] {
-        expect bo.get("{list}?{odd}").text_at("code") == "unknown_name"
+        expect ann.get("{list}?{odd}").text_at("code") == "unknown_name"
       }
     }
 
     for other in reads.filter(path => not lists.has(path)) {
-      expect bo.get("{other}?x=1").status() == 200
+      expect ann.get("{other}?x=1").status() == 200
     }
   })
 }

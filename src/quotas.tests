@@ -2,6 +2,7 @@ import keys
 import tasks
 import server/scenarios
 import ./scene { add_person, new_section, post_quota, post_season, refusal_of, with_server }
+import ./test_shore { post_landing, with_shore }
 
 with scenarios
 with keys.Keys, KeyChecks = scene.server_keys()
@@ -57,9 +58,9 @@ test "a section is under one quota in a season, until that's deleted" {
 }
 
 test "a quota that was ever charged can't be deleted, even once its landing has moved" {
-  scene.with_small_shore(shore => {
+  with_shore(shore => {
     max = shore.max
-    id = scene.post_landing(shore.bo.client, shore.skerry, 0.2, "2027-01-05").int_at("id")
+    id = post_landing(shore.ann).int_at("id")
     expect refusal_of(max.delete("/quotas/3")) == "409 quota_in_use"
 
     expect scene.post_correction(shore.ida, id, `"landed_on":"2026-06-01"`).status() == 201

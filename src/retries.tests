@@ -1,7 +1,8 @@
 // Repeats a write on every route, once the records have moved on from how it left them.
 import keys
 import server/scenarios { Reply, TestClient }
-import ./scene { Shore, add_person, tables }
+import ./scene { add_person, tables }
+import ./test_shore { Shore, bo_id, with_shore }
 
 with scenarios
 with keys.Keys, KeyChecks = scene.server_keys()
@@ -21,7 +22,7 @@ fn writes(shore: Shore, account_id: Int, round: Int) -> List<Write> {
   name = "'name':'Round {round}'"
   load = "'section_id':1,'landed_on':'2027-02-0{round}','wet_kg':1,'water_fraction':0"
   season = "{name},'starts_on':'{year}-01-01','ends_on':'{year}-12-31'"
-  quota = "{name},'season_id':{5 + round},'cap_tonnes':1,'section_ids':[1]"
+  quota = "{name},'season_id':{3 + round},'cap_tonnes':1,'section_ids':[1]"
   license = "'harvester_id':{account_id},'section_id':1"
   dates = "'valid_from':'{year}-01-01','valid_until':'{year}-12-31'"
   correction = "'reason':'Weighed again','wet_kg':{1 + round}"
@@ -36,16 +37,17 @@ fn writes(shore: Shore, account_id: Int, round: Int) -> List<Write> {
     Write { client: max, route: "POST /licenses", members: "{license},{dates}" },
     Write { client: max, route: "POST /licenses/:id/revoke", id: 2 + round },
     Write { client: max, route: "POST /quotas", members: quota },
-    Write { client: max, route: "PATCH /quotas/:id", members: name },
-    Write { client: max, route: "DELETE /quotas/:id", id: 3 + round },
-    Write { client: shore.ann.client, route: "POST /landings", members: load },
+    Write { client: max, route: "PATCH /quotas/:id", id: 3, members: name },
+    Write { client: max, route: "DELETE /quotas/:id", id: round },
+    Write { client: shore.ann, route: "POST /landings", members: load },
     Write { client: ida, route: "POST /found-loads", members: "{load},'reason':'On the pier'" },
     Write { client: ida, route: "POST /landings/:id/corrections", members: correction },
   ]
 }
 
 test "a saved write changes nothing when it's repeated within the day, on any route" {
-  scene.with_shore(shore => {
+  with_shore(shore => {
+    shore.license(bo_id)
     cy = add_person("cy", :harvester).id
     originals = writes(shore, cy, round: 1)
 
@@ -73,7 +75,7 @@ test "a saved write changes nothing when it's repeated within the day, on any ro
 }
 
 test "a repeat doesn't show a quota that has since been deleted, or make it again" {
-  scene.with_shore(shore => {
+  with_shore(shore => {
     reef = scene.new_section(shore.max, "Reef")
     retrying = shore.max.with_header("idempotency-key", "quota 1")
     id = scene.post_quota(retrying, 3, [reef], 1).int_at("id")

@@ -173,27 +173,6 @@ pub fn set_up_shore() -> Shore {
   Shore { max, ida, ann, bo, skerry, voe }
 }
 
-// A smaller shore. Its seasons end with 2027, and have 1,000 days to declare in. Each quota is 1
-// tonne, each section rests for a season, and Ann is licensed in 2026 alone.
-pub fn with_small_shore(scene: fn(Shore)) {
-  with_server(() => {
-    (max, ida) = (add_person("max", :manager).client, add_person("ida", :inspector).client)
-    (ann, bo) = (add_person("ann", :harvester), add_person("bo", :harvester))
-    (skerry, voe) = (new_section(max, "Skerry", 1), new_section(max, "Voe", 1))
-    for year in 2025..=2027 {
-      season = post_season(max, "{year}-01-01", "{year}-12-31", within_days: 1000).int_at("id")
-      expect post_quota(max, season, [skerry, voe], 1).int_at("id") == season
-    }
-
-    for section_id in [skerry, voe] {
-      _ = post_license(max, ann.id, section_id, "2026-01-01", "2026-12-31")
-      _ = post_license(max, bo.id, section_id)
-    }
-
-    scene(Shore { max, ida, ann, bo, skerry, voe })
-  })
-}
-
 pub fn Shore.used(self, quota: Int = 3) -> Tonnes {
   json.decode<Tonnes>(@max.get("/quotas/{quota}").json_at("used_tonnes"))
 }

@@ -2,6 +2,7 @@ import keys
 import tasks
 import server/scenarios { Reply, TestClient }
 import ./scene { add_person, post_season, refusal_of, with_server }
+import ./test_shore { post_landing, with_shore }
 
 with scenarios
 with keys.Keys, KeyChecks = scene.server_keys()
@@ -23,21 +24,21 @@ test "seasons are numbered in order, and never overlap" {
 }
 
 test "a season's dates are refused for their order first, and then for a landing" {
-  scene.with_small_shore(shore => {
+  with_shore(shore => {
     (max, out_of_order) = (shore.max, "409 seasons_out_of_order")
     before = max.get("/seasons").body
-    expect refusal_of(post_season(max, "2027-12-31", "2028-12-31")) == out_of_order
+    expect refusal_of(post_season(max, "2027-10-31", "2028-10-31")) == out_of_order
     expect refusal_of(post_season(max, "2024-01-01", "2024-12-31")) == out_of_order
     expect refusal_of(max.patch("/seasons/2", `{"ends_on":"2027-01-01"}`)) == out_of_order
 
-    id = scene.post_landing(shore.bo.client, shore.skerry, 0.2, "2027-01-05").int_at("id")
+    id = post_landing(shore.ann).int_at("id")
     if each(false, true) {
       expect scene.post_correction(shore.ida, id, `"wet_kg":0`).status() == 201
     }
 
     expect refusal_of(max.patch("/seasons/3", `{"starts_on":"2027-01-06"}`))
       == "409 landing_outside_season"
-    expect refusal_of(max.patch("/seasons/3", `{"starts_on":"2026-12-31","ends_on":"2027-01-04"}`))
+    expect refusal_of(max.patch("/seasons/3", `{"starts_on":"2026-10-31","ends_on":"2027-01-04"}`))
       == out_of_order
     expect max.get("/seasons").body == before
   })
