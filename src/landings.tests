@@ -1,41 +1,38 @@
 import keys
 import tasks
 import server/scenarios { Reply }
-import ./scene { Shore, add_person, post_correction, post_landing, post_license, with_shore }
+import ./scene { post_correction, post_license }
+import ./test_shore { Haul, Shore, ann_id, bo_id, north, post_landing, south, with_shore }
 
 with scenarios
 with keys.Keys, KeyChecks = scene.server_keys()
 
 test "a landing's dry weight is charged to the quota that its sections share" {
   with_shore(shore => {
-    landed = shore.ann.client.post(
-      "/landings",
-      """
-        \{"section_id":{shore.skerry},"landed_on":"2027-03-01","wet_kg":1250.5,"water_fraction":0.82}
-        """,
-    )
+    shore.license(bo_id)
+    landed = post_landing(shore.ann, Haul { wet_kg: 1250.5, water_fraction: 0.82 })
     expect landed.status() == 201 and landed.json_at("original.dry_tonnes") == "0.225090"
-    expect post_landing(shore.bo.client, shore.voe, 1).status() == 201
+    expect post_landing(shore.bo, Haul { section_id: south }).status() == 201
 
-    expect shore.used() == 1.22509
-    expect shore.ann.client.get("/me/sections").json_at("items.1.remaining_tonnes") == "8.774910"
+    expect shore.used() == 0.42509
+    expect shore.ann.get("/me/sections").json_at("items.1.remaining_tonnes") == "0.574910"
   })
 }
 
 test "a refused landing says why, and is charged nothing" {
   with_shore(shore => {
-    (ann, cy) = (shore.ann.client, add_person("cy", :harvester))
-    expect post_landing(shore.max, shore.skerry, 1).text_at("code") == "wrong_role"
-    expect post_landing(cy.client, shore.skerry, 1).text_at("code") == "not_licensed"
-    expect post_landing(ann, 999, 1).status() == 403
-    expect post_landing(ann, shore.skerry, 0).text_at("code") == "empty_load"
-    expect post_landing(ann, shore.skerry, 1, "2027-03-02").text_at("code") == "future_date"
-    expect post_landing(ann, shore.skerry, 1, "2024-12-31").text_at("code") == "out_of_season"
-    expect post_landing(ann, shore.skerry, 10.000001).text_at("code") == "over_quota"
+    ann = shore.ann
+    expect post_landing(shore.max).text_at("code") == "wrong_role"
+    expect post_landing(shore.bo).text_at("code") == "not_licensed"
+    expect post_landing(ann, Haul { section_id: 999 }).status() == 403
+    expect post_landing(ann, Haul { wet_kg: 0 }).text_at("code") == "empty_load"
+    expect post_landing(ann, Haul { on: "2027-03-02" }).text_at("code") == "future_date"
+    expect post_landing(ann, Haul { on: "2024-10-31" }).text_at("code") == "out_of_season"
+    expect post_landing(ann, Haul { wet_kg: 5000.005 }).text_at("code") == "over_quota"
 
-    license = post_license(shore.max, cy.id, shore.skerry).int_at("id")
+    license = post_license(shore.max, bo_id, north).int_at("id")
     _ = shore.max.post("/licenses/{license}/revoke", "")
-    expect post_landing(cy.client, shore.skerry, 1, "2027-02-01").text_at("code") == "not_licensed"
+    expect post_landing(shore.bo, Haul { on: "2027-02-01" }).text_at("code") == "not_licensed"
     expect shore.used() == 0
   })
 }
@@ -50,10 +47,10 @@ test "a weight or a fraction that makes no sense is refused, and not rounded" {
       ("1", "-0.1"),
       ("1", "0.00001"),
     ] {
-      expect shore.ann.client.post(
+      expect shore.ann.post(
         "/landings",
         """
-          \{"section_id":{shore.skerry},"landed_on":"2027-03-01","wet_kg":{wet},"water_fraction":{water}}
+          \{"section_id":{north},"landed_on":"2027-03-01","wet_kg":{wet},"water_fraction":{water}}
           """,
       ).status() == 400
     }
@@ -62,110 +59,117 @@ test "a weight or a fraction that makes no sense is refused, and not rounded" {
 
 test "declarations that arrive together never take more than the quota" {
   with_shore(shore => {
-    (clients, sections) = ([shore.ann.client, shore.bo.client], [shore.skerry, shore.voe])
-    statuses = tasks.map_index(8, i => post_landing(clients[i % 2], sections[i / 4], 3).status())
+    shore.license(bo_id)
+    (clients, sections) = ([shore.ann, shore.bo], [north, south])
+    statuses = tasks.map_index(8, i => {
+      post_landing(clients[i % 2], Haul { section_id: sections[i / 4], wet_kg: 1500 }).status()
+    })
+
     expect statuses.sorted() == [201, 201, 201, 409, 409, 409, 409, 409]
-    expect shore.used() == 9
+    expect shore.used() == 0.9
   })
 }
 
 test "a retry is charged once, whatever went wrong with the first try" {
   set_time_limit(5m)
   with_shore(shore => {
-    ann = shore.ann.client.with_header("idempotency-key", "load 1")
-    _ = simulate(() => post_landing(ann, shore.skerry, 3))
-    expect scenarios.becomes_true(5m, () => post_landing(ann, shore.skerry, 3).end is :status(201))
-    expect shore.used() == 3
+    ann = shore.ann.with_header("idempotency-key", "load 1")
+    _ = simulate(() => post_landing(ann))
+    expect scenarios.becomes_true(5m, () => post_landing(ann).end is :status(201))
+    expect shore.used() == 0.2
   })
 }
 
 test "a landing keeps its quota and its season" {
   with_shore(shore => {
-    _ = post_landing(shore.ann.client, shore.skerry, 3)
-    expect shore.max.delete("/quotas/{shore.quota}").status() == 409
-    expect shore.max.patch("/seasons/3", `{"ends_on":"2027-02-28"}`).status() == 409
-    expect shore.max.patch("/seasons/3", `{"starts_on":"2027-03-02"}`).status() == 409
-    expect shore.max.patch("/seasons/3", `{"ends_on":"2027-03-01"}`).status() == 200
+    _ = post_landing(shore.ann)
+    expect shore.max.delete("/quotas/3").status() == 409
+    expect shore.max.patch("/seasons/3", `{"ends_on":"2027-01-04"}`).status() == 409
+    expect shore.max.patch("/seasons/3", `{"starts_on":"2027-01-06"}`).status() == 409
+    expect shore.max.patch("/seasons/3", `{"ends_on":"2027-01-05"}`).status() == 200
   })
 }
 
 test "a voided landing keeps its season too, so that it can be restored" {
   with_shore(shore => {
-    id = post_landing(shore.ann.client, shore.skerry, 3).int_at("id")
+    id = post_landing(shore.ann).int_at("id")
     expect post_correction(shore.ida, id, `"wet_kg":0`).status() == 201
-    expect shore.max.patch("/seasons/3", `{"ends_on":"2027-02-28"}`).status() == 409
-    expect shore.max.patch("/seasons/3", `{"starts_on":"2027-03-02"}`).status() == 409
+    expect shore.max.patch("/seasons/3", `{"ends_on":"2027-01-04"}`).status() == 409
+    expect shore.max.patch("/seasons/3", `{"starts_on":"2027-01-06"}`).status() == 409
 
     // It's the date as corrected that counts.
-    expect post_correction(shore.ida, id, `"landed_on":"2027-02-28"`).status() == 201
-    expect shore.max.patch("/seasons/3", `{"ends_on":"2027-02-28"}`).status() == 200
-    expect post_correction(shore.ida, id, `"wet_kg":6000`).status() == 201 and shore.used() == 3
+    expect post_correction(shore.ida, id, `"landed_on":"2027-01-04"`).status() == 201
+    expect shore.max.patch("/seasons/3", `{"ends_on":"2027-01-04"}`).status() == 200
+    expect post_correction(shore.ida, id, `"wet_kg":1000`).status() == 201 and shore.used() == 0.2
   })
 }
 
 test "a cap that's cut to below what's been used closes its sections" {
   with_shore(shore => {
-    _ = post_landing(shore.ann.client, shore.skerry, 3)
-    cut = shore.max.patch("/quotas/{shore.quota}", `{"cap_tonnes":2}`)
-    expect cut.json_at("is_overdrawn") == "true" and cut.json_at("remaining_tonnes") == "-1.000000"
-    expect post_landing(shore.bo.client, shore.voe, 0.000001).text_at("code") == "quota_spent"
+    shore.license(bo_id)
+    _ = post_landing(shore.ann)
+    cut = shore.max.patch("/quotas/3", `{"cap_tonnes":0.1}`)
+    expect cut.json_at("is_overdrawn") == "true" and cut.json_at("remaining_tonnes") == "-0.100000"
+    expect post_landing(shore.bo, Haul { section_id: south, wet_kg: 0.005 }).text_at("code")
+      == "quota_spent"
   })
 }
 
 test "a cut rests its section for everyone, from the next season until the fallow period is over" {
   with_shore(shore => {
-    (ann, bo) = (shore.ann.client, shore.bo.client)
-    shore.set_fallow(shore.skerry, 2)
-    expect post_landing(ann, shore.skerry, 1, "2025-01-01").status() == 201
-    expect post_landing(bo, shore.skerry, 1, "2025-12-31").status() == 201
+    shore.license(bo_id)
+    shore.add_season(2028)
+    (ann, bo) = (shore.ann, shore.bo)
+    shore.set_fallow(north, 2)
+    expect post_landing(ann, Haul { on: "2025-01-01" }).status() == 201
+    expect post_landing(bo, Haul { on: "2025-10-31" }).status() == 201
 
-    expect post_landing(bo, shore.skerry, 1, "2026-01-01").text_at("code") == "resting"
-    expect post_landing(bo, shore.skerry, 1).text_at("code") == "resting"
-    expect post_landing(bo, shore.voe, 1).status() == 201
+    expect post_landing(bo, Haul { on: "2026-01-01" }).text_at("code") == "resting"
+    expect post_landing(bo).text_at("code") == "resting"
+    expect post_landing(bo, Haul { section_id: south }).status() == 201
 
     shown = bo.get("/me/sections")
     expect shown.text_at("items.0.closed_because") == "resting"
     expect shown.int_at("items.0.rests_through_season_id") == 3
     expect bo.get("/me/sections?on=2028-01-01").json_at("items.0.is_open") == "true"
 
-    shore.set_fallow(shore.skerry, 1)
-    expect post_landing(bo, shore.skerry, 1).status() == 201
+    shore.set_fallow(north, 1)
+    expect post_landing(bo).status() == 201
   })
 }
 
 test "a rest can't be dodged by declaring the later season first" {
   with_shore(shore => {
-    ann = shore.ann.client
-    shore.set_fallow(shore.skerry, 1)
-    expect post_landing(ann, shore.skerry, 1).status() == 201
-    expect post_landing(ann, shore.skerry, 1, "2026-12-31").text_at("code") == "cut_since"
-    expect post_landing(ann, shore.skerry, 1, "2025-12-31").status() == 201
+    ann = shore.ann
+    expect post_landing(ann).status() == 201
+    expect post_landing(ann, Haul { on: "2026-10-31" }).text_at("code") == "cut_since"
+    expect post_landing(ann, Haul { on: "2025-10-31" }).status() == 201
   })
 }
 
 // These are charged to different quotas, so only the rest stands between them.
 test "of two cuts in neighboring seasons that are declared together, one is refused" {
   with_shore(shore => {
-    shore.set_fallow(shore.skerry, 1)
-    (clients, days) = ([shore.ann.client, shore.bo.client], ["2026-12-31", "2027-01-01"])
-    statuses = tasks.map_index(2, i => post_landing(clients[i], shore.skerry, 1, days[i]).status())
+    shore.license(bo_id)
+    (clients, days) = ([shore.ann, shore.bo], ["2026-10-31", "2027-01-01"])
+    statuses = tasks.map_index(2, i => post_landing(clients[i], Haul { on: days[i] }).status())
     expect statuses.sorted() == [201, 409]
   })
 }
 
 test "a corrected landing shows its original, each correction and where it stands now" {
   with_shore(shore => {
-    ann = shore.ann.client
-    declared = post_landing(ann, shore.skerry, 2)
-    (id, untouched) = (declared.int_at("id"), post_landing(ann, shore.voe, 1))
-    first = post_correction(shore.ida, id, `"wet_kg":3000`)
+    ann = shore.ann
+    declared = post_landing(ann)
+    (id, untouched) = (declared.int_at("id"), post_landing(ann, Haul { section_id: south }))
+    first = post_correction(shore.ida, id, `"wet_kg":750`)
     second = post_correction(shore.ida, id, `"landed_on":"2026-05-01"`)
 
     shown = ann.get("/landings/{id}")
     expect shown.json_at("original") == declared.json_at("original")
     expect shown.json_at("corrections") == "[{first.body},{second.body}]"
     expect shown.json_at("current") == second.json_at("corrected")
-    expect shown.json_at("current.dry_tonnes") == "1.500000"
+    expect shown.json_at("current.dry_tonnes") == "0.150000"
 
     expect ann.get("/landings").json_at("items") == "[{shown.body},{untouched.body}]"
     expect shore.max.get("/landings?quota_id=2").json_at("items") == "[{shown.body}]"
@@ -175,28 +179,31 @@ test "a corrected landing shows its original, each correction and where it stand
 
 test "a harvester can't see another's landings or their corrections" {
   with_shore(shore => {
-    id = post_landing(shore.ann.client, shore.skerry, 2).int_at("id")
-    _ = post_correction(shore.ida, id, `"wet_kg":3000`)
+    shore.license(bo_id)
+    id = post_landing(shore.ann).int_at("id")
+    _ = post_correction(shore.ida, id, `"wet_kg":750`)
 
-    for other in [shore.bo.client, scene.admin()] {
+    for other in [shore.bo, scene.admin()] {
       expect other.get("/landings/{id}").status() == 404
-      expect other.get("/landings?harvester_id={shore.ann.id}").int_at("items.size") == 0
+      expect other.get("/landings?harvester_id={ann_id}").int_at("items.size") == 0
       expect other.get("/corrections").int_at("items.size") == 0
     }
 
-    expect shore.ida.get("/landings?harvester_id={shore.ann.id}").int_at("items.size") == 1
-    expect shore.ida.get("/landings?harvester_id={shore.bo.id}").int_at("items.size") == 0
+    expect shore.ida.get("/landings?harvester_id={ann_id}").int_at("items.size") == 1
+    expect shore.ida.get("/landings?harvester_id={bo_id}").int_at("items.size") == 0
   })
 }
 
 test "a rest is counted from the nearest cut, of several" {
   with_shore(shore => {
-    ann = shore.ann.client
+    shore.add_season(2028)
+    shore.set_fallow(north, 0)
+    ann = shore.ann
     for day in ["2027-01-01", "2025-01-01", "2026-01-01"] {
-      _ = post_landing(ann, shore.skerry, 1, day)
+      expect post_landing(ann, Haul { on: day }).status() == 201
     }
 
-    shore.set_fallow(shore.skerry, 1)
+    shore.set_fallow(north, 1)
     expect ann.get("/me/sections?on=2028-01-01").int_at("items.0.rests_through_season_id") == 4
     expect ann.get("/me/sections?on=2025-01-01").text_at("items.0.closed_because") == "cut_since"
   })
@@ -204,23 +211,23 @@ test "a rest is counted from the nearest cut, of several" {
 
 test "a section that's resting, and was cut this season too, rests on from that cut" {
   with_shore(shore => {
-    ann = shore.ann.client
-    for day in ["2026-01-01", "2027-01-01"] { _ = post_landing(ann, shore.skerry, 1, day) }
+    shore.add_season(2028)
+    shore.set_fallow(north, 0)
+    ann = shore.ann
+    for day in ["2026-01-01", "2027-01-01"] {
+      expect post_landing(ann, Haul { on: day }).status() == 201
+    }
 
-    shore.set_fallow(shore.skerry, 1)
+    shore.set_fallow(north, 1)
     expect ann.get("/me/sections?on=2028-01-01").text_at("items.0.closed_because") == "resting"
     expect ann.get("/me/sections").int_at("items.0.rests_through_season_id") == 4
   })
 }
 
-// Ann declares 3 tonnes while Max makes a change. Returns both replies.
+// Ann declares a load while Max makes a change. Returns both replies.
 fn race(shore: Shore, change: concurrent fn() -> Reply) -> (Reply, Reply) {
   replies = simulate(only: [], () => {
-    tasks.map_index(2, i => if i == 0 {
-      post_landing(shore.ann.client, shore.skerry, 3)
-    } else {
-      change()
-    })
+    tasks.map_index(2, i => if i == 0 { post_landing(shore.ann) } else { change() })
   })
 
   (replies[0], replies[1])
@@ -231,13 +238,13 @@ test "of a landing and a change that takes away its season or its quota, just on
   shortens_season = each(true, false)
   with_shore(shore => {
     (landing, change) = race(shore, () => if shortens_season {
-      shore.max.patch("/seasons/3", `{"ends_on":"2027-02-28"}`)
+      shore.max.patch("/seasons/3", `{"ends_on":"2027-01-04"}`)
     } else {
-      shore.max.delete("/quotas/{shore.quota}")
+      shore.max.delete("/quotas/3")
     })
 
     if landing.status() == 201 {
-      expect change.status() == 409 and shore.used() == 3
+      expect change.status() == 409 and shore.used() == 0.2
     } else {
       expect landing.text_at("code") == if shortens_season { "out_of_season" } else { "no_quota" }
       expect change.status() == if shortens_season { 200 } else { 204 }
@@ -248,9 +255,9 @@ test "of a landing and a change that takes away its season or its quota, just on
 test "a landing and a cut in its cap that arrive together are taken one after the other" {
   set_time_limit(5m)
   with_shore(shore => {
-    (landing, cut) = race(shore, () => shore.max.patch("/quotas/{shore.quota}", `{"cap_tonnes":2}`))
+    (landing, cut) = race(shore, () => shore.max.patch("/quotas/3", `{"cap_tonnes":0.1}`))
     if landing.status() == 201 {
-      expect cut.json_at("is_overdrawn") == "true" and shore.used() == 3
+      expect cut.json_at("is_overdrawn") == "true" and shore.used() == 0.2
     } else {
       expect landing.text_at("code") == "over_quota" and shore.used() == 0
     }
@@ -260,13 +267,13 @@ test "a landing and a cut in its cap that arrive together are taken one after th
 // This finds each route by itself, including any that's added later.
 test "no route sends more than ten corrections with one item" {
   with_shore(shore => {
-    id = post_landing(shore.ann.client, shore.skerry, 1).int_at("id")
+    id = post_landing(shore.ann).int_at("id")
     for wet_kg in 1..=12 { _ = post_correction(shore.ida, id, "\"wet_kg\":{wet_kg}") }
 
     for (method, pattern) in scenarios.served_routes() {
       if method != "GET" { continue }
 
-      for reader in [shore.ann.client, shore.ida] {
+      for reader in [shore.ann, shore.ida] {
         reply = reader.get(pattern.replace(":id", "{id}") + "?limit=1")
         expect reply.status() == 200 or reply.text_at("code") == "wrong_role"
         expect reply.body.count("Weighed again") <= 10
@@ -277,8 +284,8 @@ test "no route sends more than ten corrections with one item" {
 
 test "a landing shows its latest ten corrections, and how many it has in all" {
   with_shore(shore => {
-    ann = shore.ann.client
-    declared = post_landing(ann, shore.skerry, 0.5)
+    ann = shore.ann
+    declared = post_landing(ann)
     expect declared.int_at("correction_count") == 0
     for wet_kg in 1..=12 { _ = post_correction(shore.ida, 1, "\"wet_kg\":{wet_kg}") }
 
