@@ -4,7 +4,10 @@
 import keys
 import server/scenarios { Reply }
 import server/two_worlds
-import ./scene { Shore, add_person, post_correction, post_landing, post_license }
+import ./scene { add_person, post_correction, post_license }
+import ./test_shore {
+  Haul, Shore, ann_id, bo_id, north, post_found_load, post_landing, south, with_shore,
+}
 
 with scenarios
 with keys.Keys, KeyChecks = scene.server_keys()
@@ -12,20 +15,29 @@ with keys.Keys, KeyChecks = scene.server_keys()
 // Two of each, so that a page has a `next`.
 fn add_records_for_bo(shore: Shore) {
   for _ in 0..2 {
-    _ = post_license(shore.max, shore.bo.id, shore.voe)
-    id = post_landing(shore.bo.client, shore.voe, 1, "2025-06-01").int_at("id")
-    expect post_correction(shore.ida, id, `"wet_kg":1000`).status() == 201
+    _ = post_license(shore.max, bo_id, south)
+    id = post_landing(shore.bo, Haul { section_id: south, on: "2025-06-01", wet_kg: 500 })
+      .int_at("id")
+    expect post_correction(shore.ida, id, `"wet_kg":250`).status() == 201
   }
+}
+
+// Both worlds start like this. Only North rests, and there are seasons still to come.
+fn settle_bo_in(shore: Shore) {
+  shore.license(bo_id)
+  shore.set_fallow(south, 0)
+  for year in 2028..=2029 { shore.add_season(year) }
+  add_records_for_bo(shore)
 }
 
 // Asks what `two_worlds` wouldn't think of: every page, every season, and loads that are refused.
 fn pry(shore: Shore) {
-  bo = shore.bo.client
+  bo = shore.bo
   for list in [
     "/licenses?",
-    "/licenses?harvester_id={shore.ann.id}&",
+    "/licenses?harvester_id={ann_id}&",
     "/landings?",
-    "/landings?harvester_id={shore.ann.id}&",
+    "/landings?harvester_id={ann_id}&",
     "/landings?quota_id=2&",
     "/corrections?",
     "/corrections?overdraws=true&",
@@ -43,7 +55,8 @@ fn pry(shore: Shore) {
   for year in 2025..=2029 {
     _ = bo.get("/me/sections?on={year}-02-01")
     for section_id in 1..=4 {
-      expect post_landing(bo, section_id, 11, "{year}-02-01").status() is 400 | 403 | 409
+      too_heavy = Haul { section_id, on: "{year}-02-01", wet_kg: 5500 }
+      expect post_landing(bo, too_heavy).status() is 400 | 403 | 409
     }
   }
 }
@@ -51,12 +64,11 @@ fn pry(shore: Shore) {
 // `first` and `second` have to add as many records as each other, since Bo's later ids count them.
 fn expect_alike(first: concurrent fn(Shore) -> Reply, second: concurrent fn(Shore) -> Reply) {
   two_worlds.run(scene.with_server, worlds => {
-    shore = scene.set_up_shore()
-    shore.set_fallow(shore.skerry, 1)
-    add_records_for_bo(shore)
+    shore = test_shore.set_up_shore()
+    settle_bo_in(shore)
     _ = worlds.secretly_either(
       shore.ida,
-      [shore.bo.client],
+      [shore.bo],
       () => succeeded(first(shore)),
       () => succeeded(second(shore)),
     )
@@ -74,15 +86,15 @@ test "a balance and a rest don't tell who cut, on which day, or in what loads" {
   set_time_limit(5m)
   expect_alike(
     shore => {
-      _ = post_license(shore.max, add_person("cy", :harvester).id, shore.voe)
-      _ = succeeded(post_landing(shore.ann.client, shore.skerry, 1, "2026-01-01"))
-      post_landing(shore.ann.client, shore.skerry, 3, "2026-02-01")
+      _ = post_license(shore.max, add_person("cy", :harvester).id, south)
+      _ = succeeded(post_landing(shore.ann, Haul { on: "2026-01-01", wet_kg: 500 }))
+      post_landing(shore.ann, Haul { on: "2026-02-01", wet_kg: 1500 })
     },
     shore => {
       cy = add_person("cy", :harvester)
-      _ = post_license(shore.max, cy.id, shore.skerry)
-      _ = succeeded(post_landing(cy.client, shore.skerry, 2, "2026-12-31"))
-      post_landing(shore.ann.client, shore.voe, 2, "2026-07-01")
+      _ = post_license(shore.max, cy.id, north)
+      _ = succeeded(post_landing(cy.client, Haul { on: "2026-10-31" }))
+      post_landing(shore.ann, Haul { section_id: south, on: "2026-07-01" })
     },
   )
 }
@@ -91,15 +103,16 @@ test "an overdrawn quota doesn't tell what was declared, or how it was corrected
   set_time_limit(5m)
   expect_alike(
     shore => {
-      id = post_landing(shore.ann.client, shore.voe, 1, "2026-01-01").int_at("id")
-      post_correction(shore.ida, id, `"wet_kg":24000`)
+      id = post_landing(shore.ann, Haul { section_id: south, on: "2026-01-01", wet_kg: 500 })
+        .int_at("id")
+      post_correction(shore.ida, id, `"wet_kg":6000`)
     },
     shore => {
-      id = post_landing(shore.ann.client, shore.skerry, 8).int_at("id")
+      id = post_landing(shore.ann, Haul { wet_kg: 4000 }).int_at("id")
       post_correction(
         shore.ida,
         id,
-        "\"section_id\":{shore.voe}," + `"landed_on":"2026-05-05","water_fraction":0.25`,
+        "\"section_id\":{south}," + `"landed_on":"2026-05-05","water_fraction":0.7`,
       )
     },
   )
@@ -108,9 +121,9 @@ test "an overdrawn quota doesn't tell what was declared, or how it was corrected
 // Ann alone is licensed for two more sections, which share a quota. She cuts one of them.
 fn cut_where_bo_has_no_license(shore: Shore, which: Int) -> Reply {
   sections = ["Reef", "Holm"].map(name => scene.new_section(shore.max, name, fallow_seasons: 1))
-  for section_id in sections { _ = post_license(shore.max, shore.ann.id, section_id) }
-  for season_id in 1..=3 { _ = scene.post_quota(shore.max, season_id, sections, 10) }
-  post_landing(shore.ann.client, sections[which], 1, "2026-01-01")
+  for section_id in sections { _ = post_license(shore.max, ann_id, section_id) }
+  for season_id in 1..=3 { _ = scene.post_quota(shore.max, season_id, sections, 1) }
+  post_landing(shore.ann, Haul { section_id: sections[which], on: "2026-01-01" })
 }
 
 test "a rest doesn't show to a harvester who isn't licensed there" {
@@ -125,16 +138,17 @@ test "a rest doesn't show to a harvester who isn't licensed there" {
 // `resting` if that's the section that she cut.
 fn find_loads(shore: Shore, cut_by_ann: Int, other_harvester_id: Int?, reason: Str) -> Reply {
   _ = succeeded(cut_where_bo_has_no_license(shore, cut_by_ann))
-  _ = succeeded(scene.post_found_load(shore.ida, other_harvester_id, shore.voe, 1, "2027-02-01"))
-  reef = 3
-  _ = succeeded(scene.post_found_load(shore.ida, shore.bo.id, reef, 1, "2025-06-01"))
-  scene.post_found_load(shore.ida, shore.bo.id, reef, 1, reason: reason)
+  others = Haul { harvester_id: other_harvester_id, section_id: south, on: "2027-02-01" }
+  _ = succeeded(post_found_load(shore.ida, others))
+  from_reef = Haul { harvester_id: bo_id, section_id: 3 }
+  _ = succeeded(post_found_load(shore.ida, Haul { ..from_reef, on: "2025-06-01" }))
+  post_found_load(shore.ida, Haul { ..from_reef, reason })
 }
 
 test "found loads don't tell a reason, a rest where there's no license, or whom another names" {
   set_time_limit(5m)
   expect_alike(
-    shore => find_loads(shore, 0, shore.ann.id, "Ann told us"),
+    shore => find_loads(shore, 0, ann_id, "Ann told us"),
     shore => find_loads(shore, 1, none, "Seen from the road"),
   )
 }
@@ -144,12 +158,11 @@ test "another's licenses and voided landing don't show at all, except in the ids
   two_worlds.run(
     scene.with_server,
     worlds => {
-      shore = scene.set_up_shore()
-      shore.set_fallow(shore.skerry, 1)
-      add_records_for_bo(shore)
-      _ = worlds.secretly(shore.ann.client, [shore.bo.client], () => {
-        id = post_landing(shore.ann.client, shore.skerry, 10, "2026-01-01").int_at("id")
-        _ = succeeded(post_license(shore.max, shore.ann.id, shore.voe))
+      shore = test_shore.set_up_shore()
+      settle_bo_in(shore)
+      _ = worlds.secretly(shore.ann, [shore.bo], () => {
+        id = post_landing(shore.ann, Haul { on: "2026-01-01", wet_kg: 5000 }).int_at("id")
+        _ = succeeded(post_license(shore.max, ann_id, south))
         _ = succeeded(shore.max.post("/licenses/1/revoke", ""))
         succeeded(post_correction(shore.ida, id, `"wet_kg":0`))
       })
@@ -162,26 +175,28 @@ test "another's licenses and voided landing don't show at all, except in the ids
 }
 
 test "another harvester's idempotency key doesn't fetch their landing" {
-  scene.with_shore(shore => {
-    for harvester in [shore.ann, shore.bo] {
-      client = harvester.client.with_header("idempotency-key", "load 1")
-      expect post_landing(client, shore.skerry, 1).int_at("harvester_id") == harvester.id
+  with_shore(shore => {
+    shore.license(bo_id)
+    for (harvester, id) in [(shore.ann, ann_id), (shore.bo, bo_id)] {
+      client = harvester.with_header("idempotency-key", "load 1")
+      expect post_landing(client).int_at("harvester_id") == id
     }
 
-    expect shore.used() == 2
+    expect shore.used() == 0.4
   })
 }
 
 // These aren't in `pry`, where they make the reads that `two_worlds` adds take many minutes.
 test "no filter lists a found load to a harvester that it doesn't name" {
-  scene.with_shore(shore => {
-    for named in [some(shore.ann.id), none] {
-      _ = succeeded(scene.post_found_load(shore.ida, named, shore.skerry, 1))
+  with_shore(shore => {
+    shore.license(bo_id)
+    for named in [some(ann_id), none] {
+      _ = succeeded(post_found_load(shore.ida, Haul { harvester_id: named }))
     }
 
-    for filter in ["source=found", "section_id=1", "from=2027-03-01", "to=2027-03-01"] {
+    for filter in ["source=found", "section_id=1", "from=2027-01-05", "to=2027-01-05"] {
       expect shore.max.get("/landings?{filter}").int_at("items.size") == 2
-      expect shore.bo.client.get("/landings?limit=1&{filter}").body == `{"items":[]}`
+      expect shore.bo.get("/landings?limit=1&{filter}").body == `{"items":[]}`
     }
   })
 }

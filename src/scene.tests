@@ -1,5 +1,5 @@
 // Helpers for the tests that run the real server beside an empty database, on a simulated network
-// and clock. That clock starts on 2027-03-01.
+// and clock. That clock starts on 2027-03-01. test_shore.tests has the shore that most tests use.
 import json
 import keys { FakeKeys }
 import sql
@@ -9,7 +9,7 @@ import server/test_db
 import ./access { Role }
 import ./database
 import ./main
-import ./weights { Kilograms, Tonnes }
+import ./weights { Tonnes }
 
 const admin_token: Str = "the admin's token for tests"
 
@@ -83,33 +83,6 @@ pub fn post_quota(manager: TestClient, season_id: Int, section_ids: [Int], cap: 
   manager.post("/quotas", body.put("section_ids", section_ids).finish())
 }
 
-// Half of the load is water.
-pub fn post_landing(
-  harvester: TestClient,
-  section_id: Int,
-  dry: Tonnes,
-  on: Str = "2027-03-01",
-) -> Reply {
-  body = json.object().put("section_id", section_id).put("landed_on", on)
-  wet_kg = Kilograms.units(dry.units * 2)
-  harvester.post("/landings", body.put("wet_kg", wet_kg).put("water_fraction", 0.5).finish())
-}
-
-// Half of this is water too.
-pub fn post_found_load(
-  inspector: TestClient,
-  harvester_id: Int?,
-  section_id: Int,
-  dry: Tonnes,
-  on: Str = "2027-03-01",
-  reason: Str = "On the pier",
-) -> Reply {
-  var body = json.object().put("reason", reason).put("section_id", section_id).put("landed_on", on)
-  if harvester_id is some(id) { body = body.put("harvester_id", id) }
-  wet_kg = Kilograms.units(dry.units * 2)
-  inspector.post("/found-loads", body.put("wet_kg", wet_kg).put("water_fraction", 0.5).finish())
-}
-
 // `findings` is the JSON members that go beside the reason.
 pub fn post_correction(inspector: TestClient, landing_id: Int, findings: Str) -> Reply {
   inspector.post(
@@ -140,44 +113,4 @@ pub fn read_pages(client: TestClient, list: Str, limit: Int) -> List<Reply> {
     pages.push(page)
     after = "&after={json.parse(page.body).at("next").opt_text() else return pages}"
   }
-}
-
-// Seasons 1 to 5 are the years 2025 to 2029. In each, the sections Skerry and Voe share a quota of
-// 10 tonnes, whose id is the season's. Ann and Bo are licensed for both, Max is the manager, and
-// Ida the inspector. Deadlines are as long as they can be, so that a test can cut in past seasons.
-pub data Shore {
-  max: TestClient,
-  ida: TestClient,
-  ann: Person,
-  bo: Person,
-  skerry: Int,
-  voe: Int,
-  quota: Int = 3,  // This season's.
-}
-
-pub fn with_shore(scene: fn(Shore)) { with_server(() => scene(set_up_shore())) }
-
-pub fn set_up_shore() -> Shore {
-  (max, ida) = (add_person("max", :manager).client, add_person("ida", :inspector).client)
-  (ann, bo) = (add_person("ann", :harvester), add_person("bo", :harvester))
-  (skerry, voe) = (new_section(max, "Skerry"), new_section(max, "Voe"))
-  for year in 2025..=2029 {
-    season = post_season(max, "{year}-01-01", "{year}-12-31", within_days: 10_000).int_at("id")
-    expect post_quota(max, season, [skerry, voe], 10).int_at("id") == season
-  }
-
-  for harvester_id in [ann.id, bo.id] {
-    for section_id in [skerry, voe] { _ = post_license(max, harvester_id, section_id) }
-  }
-
-  Shore { max, ida, ann, bo, skerry, voe }
-}
-
-pub fn Shore.used(self, quota: Int = 3) -> Tonnes {
-  json.decode<Tonnes>(@max.get("/quotas/{quota}").json_at("used_tonnes"))
-}
-
-pub fn Shore.set_fallow(self, section_id: Int, seasons: Int) {
-  body = json.object().put("fallow_seasons", seasons).finish()
-  expect @max.patch("/sections/{section_id}", body).status() == 200
 }
