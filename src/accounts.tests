@@ -2,7 +2,7 @@ import keys
 import tasks
 import server/scenarios { Reply, TestClient, anonymous }
 import server/test_db
-import ./scene { add_person, admin, with_server, with_token }
+import ./scene { add_person, admin, refusal_of, with_server, with_token }
 import ./test_shore { post_landing, with_shore }
 
 with scenarios
@@ -51,7 +51,7 @@ test "a repeated issue shows no token, and doesn't end the first" {
   with_server(() => {
     path = "/accounts/{add_person("bo", :harvester).id}/token"
     (first, again) = (admin_with_key("one").post(path, ""), admin_with_key("one").post(path, ""))
-    expect again.status() == 409 and again.text_at("code") == "already_done"
+    expect refusal_of(again) == "409 already_done"
     expect not again.contains(first.text_at("token")) and signs_in(first)
 
     // The key is kept, but no reply is, so the token isn't stored.
@@ -96,9 +96,10 @@ test "only the admin makes accounts and tokens, so nobody can become an inspecto
     inspector = add_person("ida", :inspector)
     for role in [Role.harvester, :inspector, :manager] {
       other = add_person(role.name, role).client
-      expect other.post("/accounts", `{"name":"me","role":"inspector"}`).status() == 403
-      expect other.post("/accounts/{inspector.id}/token", "").status() == 403
-      expect other.delete("/accounts/{inspector.id}/token").status() == 403
+      expect refusal_of(other.post("/accounts", `{"name":"me","role":"inspector"}`))
+        == "403 wrong_role"
+      expect refusal_of(other.post("/accounts/{inspector.id}/token", "")) == "403 wrong_role"
+      expect refusal_of(other.delete("/accounts/{inspector.id}/token")) == "403 wrong_role"
     }
   })
 }

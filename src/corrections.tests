@@ -1,7 +1,7 @@
 import keys
 import tasks
 import server/scenarios
-import ./scene { add_person, admin, post_correction }
+import ./scene { add_person, admin, post_correction, refusal_of }
 import ./test_shore { Haul, bo_id, north, post_landing, south, with_shore }
 
 with scenarios
@@ -11,7 +11,7 @@ test "only an inspector corrects a landing" {
   with_shore(shore => {
     id = post_landing(shore.ann).int_at("id")
     for other in [shore.ann, shore.bo, shore.max, admin()] {
-      expect post_correction(other, id, `"wet_kg":1`).status() == 403
+      expect refusal_of(post_correction(other, id, `"wet_kg":1`)) == "403 wrong_role"
     }
 
     expect shore.used() == 0.2
@@ -30,8 +30,8 @@ test "a correction that overdraws a quota is recorded and flagged, and closes it
     expect shore.max.get("/quotas?is_overdrawn=true").json_at("items.0.remaining_tonnes")
       == "-0.200000"
     expect shore.max.get("/corrections?overdraws=true").int_at("items.size") == 1
-    expect post_landing(shore.bo, Haul { section_id: south, wet_kg: 0.5 }).text_at("code")
-      == "quota_spent"
+    expect refusal_of(post_landing(shore.bo, Haul { section_id: south, wet_kg: 0.5 }))
+      == "409 quota_spent"
 
     expect post_correction(shore.ida, id, `"wet_kg":2500`).json_at("overdraws") == "false"
     expect shore.max.get("/quotas?is_overdrawn=true").int_at("items.size") == 0
@@ -84,10 +84,10 @@ test "a correction needs a landing, a reason, a change and a quota to charge" {
     (ida, id) = (shore.ida, post_landing(shore.ann).int_at("id"))
     expect post_correction(ida, id + 1, `"wet_kg":1`).status() == 404
     expect ida.post("/landings/{id}/corrections", `{"reason":" ","wet_kg":1}`).status() == 400
-    expect post_correction(ida, id, `"wet_kg":1000`).text_at("code") == "nothing_changed"
-    expect post_correction(ida, id, `"landed_on":"2027-03-02"`).text_at("code") == "future_date"
-    expect post_correction(ida, id, `"landed_on":"2024-10-31"`).text_at("code") == "no_quota"
-    expect post_correction(ida, id, `"section_id":999`).text_at("code") == "no_quota"
+    expect refusal_of(post_correction(ida, id, `"wet_kg":1000`)) == "409 nothing_changed"
+    expect refusal_of(post_correction(ida, id, `"landed_on":"2027-03-02"`)) == "400 future_date"
+    expect refusal_of(post_correction(ida, id, `"landed_on":"2024-10-31"`)) == "409 no_quota"
+    expect refusal_of(post_correction(ida, id, `"section_id":999`)) == "409 no_quota"
     expect shore.used() == 0.2 and ida.get("/corrections").int_at("items.size") == 0
   })
 }

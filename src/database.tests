@@ -4,7 +4,7 @@ import sql
 import server/db { Db }
 import server/scenarios
 import server/test_db
-import ./scene { add_person, post_correction }
+import ./scene { add_person, post_correction, refusal_of }
 import ./test_shore {
   Haul, ann_id, bo_id, ida_id, north, post_found_load, post_landing, with_shore,
 }
@@ -312,10 +312,10 @@ test "a voided landing that's already outside its season blocks nothing, and can
   scene.with_first_database([stranded_landing], () => {
     (max, ivo) = (add_person("max", :manager).client, add_person("ivo", :inspector).client)
     expect max.patch("/seasons/1", `{"name":"Short winter"}`).status() == 200
-    expect post_correction(ivo, 1, `"wet_kg":1000`).text_at("code") == "no_quota"
+    expect refusal_of(post_correction(ivo, 1, `"wet_kg":1000`)) == "409 no_quota"
 
     expect max.patch("/seasons/1", `{"ends_on":"2027-03-01"}`).status() == 200
-    expect scene.refusal_of(max.patch("/seasons/1", `{"ends_on":"2027-02-28"}`))
+    expect refusal_of(max.patch("/seasons/1", `{"ends_on":"2027-02-28"}`))
       == "409 landing_outside_season"
     expect post_correction(ivo, 1, `"wet_kg":1000`).status() == 201
   })

@@ -204,10 +204,11 @@ test "only an inspector's sound record is saved, and only once for each key" {
       expect refusal_of(post_found_load(other)) == "403 wrong_role"
     }
 
-    expect post_found_load(shore.ida, Haul { reason: " " }).status() == 400
-    expect post_found_load(shore.ida, Haul { reason: "x".repeat(2001) }).status() == 400
-    expect post_found_load(shore.ida, Haul { harvester_id: 999 }).status() == 400
-    expect post_found_load(shore.ida, Haul { harvester_id: max_id }).status() == 400
+    expect refusal_of(post_found_load(shore.ida, Haul { reason: " " })) == "400 reason"
+    expect refusal_of(post_found_load(shore.ida, Haul { reason: "x".repeat(2001) })) == "400 reason"
+    expect refusal_of(post_found_load(shore.ida, Haul { harvester_id: 999 })) == "400 harvester_id"
+    expect refusal_of(post_found_load(shore.ida, Haul { harvester_id: max_id }))
+      == "400 harvester_id"
     expect refusal_of(post_found_load(shore.ida, Haul { wet_kg: 0 })) == "400 empty_load"
     expect refusal_of(post_found_load(shore.ida, Haul { on: "2027-03-02" })) == "400 future_date"
     expect refusal_of(post_found_load(shore.ida, Haul { on: "2024-06-01" })) == "409 no_quota"

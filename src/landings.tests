@@ -1,7 +1,7 @@
 import keys
 import tasks
 import server/scenarios { Reply }
-import ./scene { post_correction, post_license }
+import ./scene { post_correction, post_license, refusal_of }
 import ./test_shore { Haul, Shore, ann_id, bo_id, north, post_landing, south, with_shore }
 
 with scenarios
@@ -22,17 +22,17 @@ test "a landing's dry weight is charged to the quota that its sections share" {
 test "a refused landing says why, and is charged nothing" {
   with_shore(shore => {
     ann = shore.ann
-    expect post_landing(shore.max).text_at("code") == "wrong_role"
-    expect post_landing(shore.bo).text_at("code") == "not_licensed"
-    expect post_landing(ann, Haul { section_id: 999 }).status() == 403
-    expect post_landing(ann, Haul { wet_kg: 0 }).text_at("code") == "empty_load"
-    expect post_landing(ann, Haul { on: "2027-03-02" }).text_at("code") == "future_date"
-    expect post_landing(ann, Haul { on: "2024-10-31" }).text_at("code") == "out_of_season"
-    expect post_landing(ann, Haul { wet_kg: 5000.005 }).text_at("code") == "over_quota"
+    expect refusal_of(post_landing(shore.max)) == "403 wrong_role"
+    expect refusal_of(post_landing(shore.bo)) == "403 not_licensed"
+    expect refusal_of(post_landing(ann, Haul { section_id: 999 })) == "403 not_licensed"
+    expect refusal_of(post_landing(ann, Haul { wet_kg: 0 })) == "400 empty_load"
+    expect refusal_of(post_landing(ann, Haul { on: "2027-03-02" })) == "400 future_date"
+    expect refusal_of(post_landing(ann, Haul { on: "2024-10-31" })) == "409 out_of_season"
+    expect refusal_of(post_landing(ann, Haul { wet_kg: 5000.005 })) == "409 over_quota"
 
     license = post_license(shore.max, bo_id, north).int_at("id")
     _ = shore.max.post("/licenses/{license}/revoke", "")
-    expect post_landing(shore.bo, Haul { on: "2027-02-01" }).text_at("code") == "not_licensed"
+    expect refusal_of(post_landing(shore.bo, Haul { on: "2027-02-01" })) == "403 not_licensed"
     expect shore.used() == 0
   })
 }
@@ -83,9 +83,11 @@ test "a retry is charged once, whatever went wrong with the first try" {
 test "a landing keeps its quota and its season" {
   with_shore(shore => {
     _ = post_landing(shore.ann)
-    expect shore.max.delete("/quotas/3").status() == 409
-    expect shore.max.patch("/seasons/3", `{"ends_on":"2027-01-04"}`).status() == 409
-    expect shore.max.patch("/seasons/3", `{"starts_on":"2027-01-06"}`).status() == 409
+    expect refusal_of(shore.max.delete("/quotas/3")) == "409 quota_in_use"
+    expect refusal_of(shore.max.patch("/seasons/3", `{"ends_on":"2027-01-04"}`))
+      == "409 landing_outside_season"
+    expect refusal_of(shore.max.patch("/seasons/3", `{"starts_on":"2027-01-06"}`))
+      == "409 landing_outside_season"
     expect shore.max.patch("/seasons/3", `{"ends_on":"2027-01-05"}`).status() == 200
   })
 }
@@ -94,8 +96,10 @@ test "a voided landing keeps its season too, so that it can be restored" {
   with_shore(shore => {
     id = post_landing(shore.ann).int_at("id")
     expect post_correction(shore.ida, id, `"wet_kg":0`).status() == 201
-    expect shore.max.patch("/seasons/3", `{"ends_on":"2027-01-04"}`).status() == 409
-    expect shore.max.patch("/seasons/3", `{"starts_on":"2027-01-06"}`).status() == 409
+    expect refusal_of(shore.max.patch("/seasons/3", `{"ends_on":"2027-01-04"}`))
+      == "409 landing_outside_season"
+    expect refusal_of(shore.max.patch("/seasons/3", `{"starts_on":"2027-01-06"}`))
+      == "409 landing_outside_season"
 
     // It's the date as corrected that counts.
     expect post_correction(shore.ida, id, `"landed_on":"2027-01-04"`).status() == 201
@@ -110,8 +114,8 @@ test "a cap that's cut to below what's been used closes its sections" {
     _ = post_landing(shore.ann)
     cut = shore.max.patch("/quotas/3", `{"cap_tonnes":0.1}`)
     expect cut.json_at("is_overdrawn") == "true" and cut.json_at("remaining_tonnes") == "-0.100000"
-    expect post_landing(shore.bo, Haul { section_id: south, wet_kg: 0.005 }).text_at("code")
-      == "quota_spent"
+    expect refusal_of(post_landing(shore.bo, Haul { section_id: south, wet_kg: 0.005 }))
+      == "409 quota_spent"
   })
 }
 
@@ -124,8 +128,8 @@ test "a cut rests its section for everyone, from the next season until the fallo
     expect post_landing(ann, Haul { on: "2025-01-01" }).status() == 201
     expect post_landing(bo, Haul { on: "2025-10-31" }).status() == 201
 
-    expect post_landing(bo, Haul { on: "2026-01-01" }).text_at("code") == "resting"
-    expect post_landing(bo).text_at("code") == "resting"
+    expect refusal_of(post_landing(bo, Haul { on: "2026-01-01" })) == "409 resting"
+    expect refusal_of(post_landing(bo)) == "409 resting"
     expect post_landing(bo, Haul { section_id: south }).status() == 201
 
     shown = bo.get("/me/sections")
@@ -142,7 +146,7 @@ test "a rest can't be dodged by declaring the later season first" {
   with_shore(shore => {
     ann = shore.ann
     expect post_landing(ann).status() == 201
-    expect post_landing(ann, Haul { on: "2026-10-31" }).text_at("code") == "cut_since"
+    expect refusal_of(post_landing(ann, Haul { on: "2026-10-31" })) == "409 cut_since"
     expect post_landing(ann, Haul { on: "2025-10-31" }).status() == 201
   })
 }
@@ -244,9 +248,12 @@ test "of a landing and a change that takes away its season or its quota, just on
     })
 
     if landing.status() == 201 {
-      expect change.status() == 409 and shore.used() == 0.2
+      expect refusal_of(change)
+        == if shortens_season { "409 landing_outside_season" } else { "409 quota_in_use" }
+      expect shore.used() == 0.2
     } else {
-      expect landing.text_at("code") == if shortens_season { "out_of_season" } else { "no_quota" }
+      expect refusal_of(landing)
+        == if shortens_season { "409 out_of_season" } else { "409 no_quota" }
       expect change.status() == if shortens_season { 200 } else { 204 }
     }
   })
@@ -259,7 +266,7 @@ test "a landing and a cut in its cap that arrive together are taken one after th
     if landing.status() == 201 {
       expect cut.json_at("is_overdrawn") == "true" and shore.used() == 0.2
     } else {
-      expect landing.text_at("code") == "over_quota" and shore.used() == 0
+      expect refusal_of(landing) == "409 over_quota" and shore.used() == 0
     }
   })
 }
@@ -275,7 +282,7 @@ test "no route sends more than ten corrections with one item" {
 
       for reader in [shore.ann, shore.ida] {
         reply = reader.get(pattern.replace(":id", "{id}") + "?limit=1")
-        expect reply.status() == 200 or reply.text_at("code") == "wrong_role"
+        expect reply.status() == 200 or refusal_of(reply) == "403 wrong_role"
         expect reply.body.count("Weighed again") <= 10
       }
     }

@@ -1,6 +1,6 @@
 import keys
 import server/scenarios
-import ./scene { add_person, new_section, post_license, with_server }
+import ./scene { add_person, new_section, post_license, refusal_of, with_server }
 
 with scenarios
 with keys.Keys, KeyChecks = scene.server_keys()
@@ -10,10 +10,11 @@ test "a manager licenses a harvester for a section that exists" {
     (max, ann) = (add_person("max", :manager), add_person("ann", :harvester))
     skerry = new_section(max.client, "Skerry")
 
-    expect post_license(ann.client, ann.id, skerry).status() == 403
-    expect post_license(max.client, max.id, skerry).text_at("field") == "harvester_id"
-    expect post_license(max.client, ann.id, skerry + 1).text_at("field") == "section_id"
-    expect post_license(max.client, ann.id, skerry, "2027-02-01", "2027-01-31").status() == 400
+    expect refusal_of(post_license(ann.client, ann.id, skerry)) == "403 wrong_role"
+    expect refusal_of(post_license(max.client, max.id, skerry)) == "400 harvester_id"
+    expect refusal_of(post_license(max.client, ann.id, skerry + 1)) == "400 section_id"
+    expect refusal_of(post_license(max.client, ann.id, skerry, "2027-02-01", "2027-01-31"))
+      == "400 dates_reversed"
     expect post_license(max.client, ann.id, skerry).int_at("issued_by") == max.id
   })
 }
@@ -35,7 +36,7 @@ test "a revoked license stays on record, with when it was revoked" {
   with_server(() => {
     (max, ann) = (add_person("max", :manager).client, add_person("ann", :harvester))
     id = post_license(max, ann.id, new_section(max, "Skerry")).int_at("id")
-    expect ann.client.post("/licenses/{id}/revoke", "").status() == 403
+    expect refusal_of(ann.client.post("/licenses/{id}/revoke", "")) == "403 wrong_role"
     expect max.post("/licenses/{id + 1}/revoke", "").status() == 404
 
     revoked_at = max.post("/licenses/{id}/revoke", "").text_at("revoked_at")

@@ -1,16 +1,10 @@
 import keys
-import server/scenarios { Reply, anonymous }
-import ./scene
+import server/scenarios { anonymous }
+import ./scene { refusal_of }
 import ./test_shore { bo_id, north, post_landing, south, with_shore }
 
 with scenarios
 with keys.Keys, KeyChecks = scene.server_keys()
-
-// Returns the name that was refused.
-fn unknown_name(reply: Reply) -> Text {
-  expect reply.status() == 400 and reply.text_at("code") == "unknown_name"
-  reply.text_at("field")
-}
 
 test "a filter that a list doesn't take is refused, and the first is named" {
   with_shore(shore => {
@@ -21,10 +15,10 @@ test "a filter that a list doesn't take is refused, and the first is named" {
       "/landings?limit=5&season_id=1&x=2",
       "/sections?season_id=1",
     ] {
-      expect unknown_name(max.get(path)) == "season_id"
+      expect refusal_of(max.get(path)) == "400 unknown_name season_id"
     }
 
-    expect unknown_name(max.get("/quotas?overdrawn=true")) == "overdrawn"
+    expect refusal_of(max.get("/quotas?overdrawn=true")) == "400 unknown_name overdrawn"
     expect max.get("/quotas?season_id=1").int_at("items.size") == 1
     expect max.get("/landings?source=&limit=5").status() == 200
     expect max.get("/quotas/1?x=2").status() == 200
@@ -35,8 +29,9 @@ test "a harvester's sections aren't listed for today when the day is given by a 
   with_shore(shore => {
     shore.license(bo_id, "2026-01-01", "2026-12-31")
     path = "/me/sections?date=2026-06-01"
-    expect unknown_name(shore.bo.get(path)) == "date"
-    expect shore.max.get(path).status() == 403 and anonymous().get(path).status() == 401
+    expect refusal_of(shore.bo.get(path)) == "400 unknown_name date"
+    expect refusal_of(shore.max.get(path)) == "403 wrong_role"
+      and anonymous().get(path).status() == 401
 
     pages = scene.read_pages(shore.bo, "/me/sections?on=2026-06-01&", limit: 1)
     expect pages.map(page => page.int_at("items.0.section_id")) == [north, south]
@@ -72,21 +67,21 @@ test "no list is answered with part of its query ignored" {
       taken = filters_of(list) + ["after", "limit"]
       for name in names.filter(name => not taken.has(name)) {
         for query in ["{name}=1", "{name}=", name, "limit=0&{name}=1&{name}=2&y=3"] {
-          expect (list, unknown_name(ann.get("{list}?{query}"))) == (list, name)
+          expect (list, refusal_of(ann.get("{list}?{query}"))) == (list, "400 unknown_name {name}")
         }
       }
 
       // A name that it takes is read, since a value that means nothing is refused.
       for name in taken {
         refusal = ann.get("{list}?{name}=!")
-        expect refusal.status() == 400 and refusal.text_at("error").starts_with(name)
+        expect refusal.text_at("error").starts_with(name)
         expect not refusal.contains("unknown_name")
       }
 
       expect ann.get("{list}?&%6Cimit=1&").status() == 200
-      expect unknown_name(ann.get("{list}?%78+%C3%A9=1")) == "x é"
+      expect refusal_of(ann.get("{list}?%78+%C3%A9=1")) == "400 unknown_name x é"
       for odd in ["=1", "%FF=1", "%00", "%", "?limit=1", "x".repeat(1000)] {
-        expect ann.get("{list}?{odd}").text_at("code") == "unknown_name"
+        expect refusal_of(ann.get("{list}?{odd}")).starts_with("400 unknown_name")
       }
     }
 

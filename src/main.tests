@@ -271,12 +271,13 @@ fn Model.find(edit self, harvester: Harvester?, haul: Haul, is_another: Bool = f
 }
 
 fn expect_refusal(reply: Reply, code: Str) {
-  expect reply.text_at("code") == code
-  expect reply.status() == match code {
+  status = match code {
     "empty_load" | "future_date" => 400
     "not_licensed" => 403
     else => 409
   }
+
+  expect scene.refusal_of(reply) == "{status} {code}"
 }
 
 fn Model.correct(edit self, at: Int, figures: Figures, found: Haul) {

@@ -4,7 +4,7 @@
 import keys
 import server/scenarios { Reply }
 import server/two_worlds
-import ./scene { add_person, post_correction, post_license }
+import ./scene { add_person, post_correction, post_license, refusal_of }
 import ./test_shore {
   Haul, Shore, ann_id, bo_id, north, post_found_load, post_landing, south, with_shore,
 }
@@ -49,7 +49,7 @@ fn pry(shore: Shore) {
   for id in 1..=8 {
     _ = bo.get("/landings/{id}")
     _ = bo.get("/corrections?landing_id={id}")
-    expect post_correction(bo, id, `"wet_kg":1`).status() == 403
+    expect refusal_of(post_correction(bo, id, `"wet_kg":1`)) == "403 wrong_role"
   }
 
   for year in 2025..=2029 {

@@ -13,10 +13,10 @@ test "only a manager sets a quota, and everyone can read it" {
     season = post_season(max, "2027-01-01", "2027-12-31").int_at("id")
     group = [new_section(max, "Skerry"), new_section(max, "Voe")]
 
-    expect post_quota(ann, season, group, 10).status() == 403
+    expect refusal_of(post_quota(ann, season, group, 10)) == "403 wrong_role"
     id = post_quota(max, season, group, 10).int_at("id")
-    expect ann.patch("/quotas/{id}", `{"cap_tonnes":99}`).status() == 403
-    expect ann.delete("/quotas/{id}").status() == 403
+    expect refusal_of(ann.patch("/quotas/{id}", `{"cap_tonnes":99}`)) == "403 wrong_role"
+    expect refusal_of(ann.delete("/quotas/{id}")) == "403 wrong_role"
     expect max.patch("/quotas/{id}", `{"used_tonnes":1}`).status() == 400
     expect max.patch("/quotas/{id}", `{"cap_tonnes":12.5}`).status() == 200
 
@@ -33,11 +33,11 @@ test "a quota needs a real season, real sections and a cap that isn't negative" 
     season = post_season(max, "2027-01-01", "2027-12-31").int_at("id")
     skerry = new_section(max, "Skerry")
 
-    expect post_quota(max, season + 1, [skerry], 1).text_at("field") == "season_id"
-    expect post_quota(max, season, [], 1).text_at("field") == "section_ids"
-    expect post_quota(max, season, [skerry, skerry], 1).text_at("field") == "section_ids"
-    expect post_quota(max, season, [skerry, skerry + 1], 1).text_at("field") == "section_ids"
-    expect post_quota(max, season, [skerry], -1).text_at("field") == "cap_tonnes"
+    expect refusal_of(post_quota(max, season + 1, [skerry], 1)) == "400 season_id"
+    expect refusal_of(post_quota(max, season, [], 1)) == "400 section_ids"
+    expect refusal_of(post_quota(max, season, [skerry, skerry], 1)) == "400 section_ids"
+    expect refusal_of(post_quota(max, season, [skerry, skerry + 1], 1)) == "400 section_ids"
+    expect refusal_of(post_quota(max, season, [skerry], -1)) == "400 cap_tonnes"
   })
 }
 
@@ -49,7 +49,7 @@ test "a section is under one quota in a season, until that's deleted" {
 
     statuses = tasks.map_index(2, _ => post_quota(max, season, [skerry], 1).status())
     expect statuses.sorted() == [201, 409]
-    expect post_quota(max, season, [voe, skerry], 1).text_at("code") == "section_has_quota"
+    expect refusal_of(post_quota(max, season, [voe, skerry], 1)) == "409 section_has_quota"
     expect max.get("/quotas").int_at("items.size") == 1
 
     expect max.delete("/quotas/{max.get("/quotas").int_at("items.0.id")}").status() == 204

@@ -1,7 +1,7 @@
 // Repeats a write on every route, once the records have moved on from how it left them.
 import keys
 import server/scenarios { Reply, TestClient }
-import ./scene { add_person, tables }
+import ./scene { add_person, refusal_of, tables }
 import ./test_shore { Shore, bo_id, with_shore }
 
 with scenarios
@@ -66,7 +66,7 @@ test "a saved write changes nothing when it's repeated within the day, on any ro
       again = write.send(key: "1 {write.route}")
       expect (write.route, tables()) == (write.route, before)
       if write.route == "POST /accounts/:id/token" {
-        expect again.status() == 409 and again.text_at("code") == "already_done"
+        expect refusal_of(again) == "409 already_done"
       } else {
         expect (again.status(), again.body) == (firsts[at].status(), firsts[at].body)
       }
@@ -83,6 +83,6 @@ test "a repeat doesn't show a quota that has since been deleted, or make it agai
 
     before = tables()
     again = scene.post_quota(retrying, 3, [reef], 1)
-    expect again.status() == 409 and again.text_at("code") == "already_done" and tables() == before
+    expect refusal_of(again) == "409 already_done" and tables() == before
   })
 }

@@ -91,7 +91,17 @@ pub fn post_correction(inspector: TestClient, landing_id: Int, findings: Str) ->
   )
 }
 
-pub fn refusal_of(reply: Reply) -> Text { "{reply.status()} {reply.text_at("code")}" }
+// The status, and then the `code` and the `field` if it has them, as in "409 resting" or
+// "400 wet_kg".
+pub fn refusal_of(reply: Reply) -> Text {
+  body = json.parse(reply.body)
+  var refusal = "{reply.status()}"
+  for name in ["code", "field"] {
+    if body.at(name).opt_text() is some(text) { refusal.add(" {text}") }
+  }
+
+  refusal
+}
 
 // A digest of each of the program's tables. A row's `xmin` changes even if it's written as it was.
 pub fn tables() -> List<List<Text?>> {

@@ -11,13 +11,14 @@ test "seasons are numbered in order, and never overlap" {
   with_server(() => {
     max = add_person("max", :manager).client
     expect post_season(max, "2026-11-01", "2027-03-31").int_at("id") == 1
-    expect post_season(max, "2027-03-31", "2027-08-31").status() == 409
-    expect post_season(max, "2025-01-01", "2025-12-31").status() == 409
-    expect post_season(max, "2027-09-01", "2027-08-31").text_at("code") == "dates_reversed"
+    expect refusal_of(post_season(max, "2027-03-31", "2027-08-31")) == "409 seasons_out_of_order"
+    expect refusal_of(post_season(max, "2025-01-01", "2025-12-31")) == "409 seasons_out_of_order"
+    expect refusal_of(post_season(max, "2027-09-01", "2027-08-31")) == "400 dates_reversed"
     expect post_season(max, "2027-04-01", "2027-04-01").int_at("id") == 2
 
-    expect max.patch("/seasons/1", `{"ends_on":"2027-04-01"}`).status() == 409
-    expect max.patch("/seasons/2", `{"ends_on":"2027-03-01"}`).status() == 400
+    expect refusal_of(max.patch("/seasons/1", `{"ends_on":"2027-04-01"}`))
+      == "409 seasons_out_of_order"
+    expect refusal_of(max.patch("/seasons/2", `{"ends_on":"2027-03-01"}`)) == "400 dates_reversed"
     expect max.patch("/seasons/2", `{"ends_on":"2027-08-31"}`).status() == 200
     expect max.get("/seasons").text_at("items.1.ends_on") == "2027-08-31"
   })
@@ -71,7 +72,7 @@ test "a season has 7 days to declare in, until a manager gives another number" {
       expect max.patch("/seasons/2", `{"name":"Renamed"}`).int_at("declare_within_days") == days
     }
 
-    expect patch_days(ann, "5").status() == 403
+    expect refusal_of(patch_days(ann, "5")) == "403 wrong_role"
     expect days_shown(ann) == [7, 0]
   })
 }

@@ -2,7 +2,7 @@ import json { Json }
 import keys
 import tasks
 import server/scenarios
-import ./scene { add_person, with_server }
+import ./scene { add_person, refusal_of, with_server }
 
 with scenarios
 with keys.Keys, KeyChecks = scene.server_keys()
@@ -11,10 +11,10 @@ test "only a manager adds a section or sets its fallow period" {
   with_server(() => {
     (max, ida) = (add_person("max", :manager).client, add_person("ida", :inspector).client)
     skerry = `{"name":"Skerry","fallow_seasons":2}`
-    expect ida.post("/sections", skerry).status() == 403
+    expect refusal_of(ida.post("/sections", skerry)) == "403 wrong_role"
     id = max.post("/sections", skerry).int_at("id")
 
-    expect ida.patch("/sections/{id}", `{"fallow_seasons":0}`).status() == 403
+    expect refusal_of(ida.patch("/sections/{id}", `{"fallow_seasons":0}`)) == "403 wrong_role"
     expect max.patch("/sections/{id}", `{"fallow_seasons":-1}`).status() == 400
     expect max.patch("/sections/{id}", `{"fallow_seasons":3}`).text_at("name") == "Skerry"
     expect ida.get("/sections").int_at("items.0.fallow_seasons") == 3
@@ -26,10 +26,10 @@ test "two sections can't have one name" {
     max = add_person("max", :manager).client
     skerry = `{"name":"Skerry","fallow_seasons":2}`
     expect max.post("/sections", skerry).status() == 201
-    expect max.post("/sections", skerry).text_at("code") == "name_taken"
+    expect refusal_of(max.post("/sections", skerry)) == "409 name_taken"
 
     id = max.post("/sections", `{"name":"Voe","fallow_seasons":2}`).int_at("id")
-    expect max.patch("/sections/{id}", skerry).status() == 409
+    expect refusal_of(max.patch("/sections/{id}", skerry)) == "409 name_taken"
   })
 }
 
@@ -38,7 +38,7 @@ test "a section can't be renamed to a name that's taken, but may keep its own" {
     max = add_person("max", :manager).client
     (north, south) = (scene.new_section(max, "North"), scene.new_section(max, "South"))
     refused = max.patch("/sections/{south}", `{"name":"North"}`)
-    expect refused.status() == 409 and refused.text_at("code") == "name_taken"
+    expect refusal_of(refused) == "409 name_taken"
     expect max.get("/sections").text_at("items.1.name") == "South"
     expect max.patch("/sections/{north}", `{"name":"North"}`).status() == 200
   })
@@ -65,7 +65,7 @@ test "however a name is given, it's name_taken just if another section has it" (
     max = add_person("max", :manager).client
     var kept = names[..2].map(name => Kept { id: scene.new_section(max, name), name })
     taken = max.post("/sections", terms(names[0], 0))
-    expect taken.status() == 409 and taken.text_at("code") == "name_taken"
+    expect refusal_of(taken) == "409 name_taken"
 
     // Each step sets a fallow period too, which mustn't be saved if its name is refused.
     for fallow_seasons, step in steps {
@@ -99,6 +99,6 @@ test "of two sections that are given one name at once, one gets name_taken" {
     ids = names[..2].map(name => scene.new_section(max, name))
     replies = tasks.map_index(2, i => max.patch("/sections/{ids[i]}", `{"name":"East"}`))
     refused = replies.filter(reply => reply.status() != 200)
-    expect refused.map(reply => reply.text_at("code")) == ["name_taken"]
+    expect refused.map(reply => refusal_of(reply)) == ["409 name_taken"]
   })
 }

@@ -38,7 +38,7 @@ test "a correction whose reason fills more than a request is refused as too larg
     expect post_landing(shore.ann).int_at("id") == 1
     replies = [70_000, 2001].map(size => correct(shore.ida, "x".repeat(size)))
     expect answer(replies[0]) == too_large
-    expect replies[1].status() == 400 and replies[1].text_at("field") == "reason"
+    expect refusal_of(replies[1]) == "400 reason"
     expect shore.ida.get("/landings/1").int_at("correction_count") == 0
     expect shore.used() == 0.2
 
@@ -169,8 +169,7 @@ test "a token that ends while too many chunks are arriving gets 401, on every wr
           },
         )
 
-        expect (pattern, write.status()) == (pattern, 401)
-        expect write.text_at("code") == "token_ended"
+        expect (pattern, refusal_of(write)) == (pattern, "401 token_ended")
       }
     }
   })
