@@ -288,43 +288,3 @@ test "a declaration can't pass itself off as a found load" {
     }
   })
 }
-
-// Reads them a page each, so that the filters are tried with paging.
-fn listed_ids(reader: TestClient, filters: Str) -> List<Int> {
-  pages = scene.read_pages(reader, "/landings?{filters}&", limit: 1)
-  pages.filter(page => page.int_at("items.size") > 0).map(page => page.int_at("items.0.id"))
-}
-
-test "landings are filtered by source, and by section and date as last corrected" {
-  with_shore(shore => {
-    ida = shore.ida
-    _ = post_landing(shore.ann, Haul { on: "2027-02-25" })
-    _ = post_found_load(shore.ida, Haul { on: "2027-03-01" })
-    _ = post_correction(ida, 2, `"section_id":2,"landed_on":"2027-02-27"`)
-
-    both_days = "from=2027-02-25&to=2027-02-27"
-    expect listed_ids(ida, "section_id={north}") == [1]
-    expect listed_ids(ida, "source=declared") == [1] and listed_ids(ida, "source=found") == [2]
-    expect listed_ids(ida, both_days) == [1, 2] and listed_ids(shore.bo, both_days) == []
-    expect listed_ids(ida, "from=2027-02-28") == [] and listed_ids(ida, "to=2027-02-26") == [1]
-    expect listed_ids(ida, "from=2027-02-27&to=2027-02-25") == []
-    expect listed_ids(ida, "from=0001-01-01&to=9999-12-31") == [1, 2]
-    expect listed_ids(ida, "source=found&section_id={north}") == []
-    expect listed_ids(ida, "{both_days}&quota_id=2") == []
-
-    // A voided landing is still listed.
-    _ = post_correction(ida, 2, `"wet_kg":0`)
-    every_filter = "{both_days}&source=found&section_id={south}&harvester_id={ann_id}&quota_id=3"
-    expect listed_ids(shore.ann, every_filter) == [2]
-  })
-}
-
-test "landings can't be filtered by a malformed value" {
-  with_shore(shore => {
-    for filter in [
-      "source=lost", "section_id=north", "from=2027-02-30", "to=today", "to=0000-01-01",
-    ] {
-      expect (filter, shore.ann.get("/landings?{filter}").status()) == (filter, 400)
-    }
-  })
-}

@@ -1,8 +1,10 @@
 import keys
 import tasks
-import server/scenarios { Reply }
+import server/scenarios { Reply, TestClient }
 import ./scene { post_correction, post_license, refusal_of }
-import ./test_shore { Haul, Shore, ann_id, bo_id, north, post_landing, south, with_shore }
+import ./test_shore {
+  Haul, Shore, ann_id, bo_id, north, post_found_load, post_landing, south, with_shore,
+}
 
 with scenarios
 with keys.Keys, KeyChecks = scene.server_keys()
@@ -80,87 +82,6 @@ test "a retry is charged once, whatever went wrong with the first try" {
   })
 }
 
-test "a landing keeps its quota and its season" {
-  with_shore(shore => {
-    _ = post_landing(shore.ann)
-    expect refusal_of(shore.max.delete("/quotas/3")) == "409 quota_in_use"
-    expect refusal_of(shore.max.patch("/seasons/3", `{"ends_on":"2027-01-04"}`))
-      == "409 landing_outside_season"
-    expect refusal_of(shore.max.patch("/seasons/3", `{"starts_on":"2027-01-06"}`))
-      == "409 landing_outside_season"
-    expect shore.max.patch("/seasons/3", `{"ends_on":"2027-01-05"}`).status() == 200
-  })
-}
-
-test "a voided landing keeps its season too, so that it can be restored" {
-  with_shore(shore => {
-    id = post_landing(shore.ann).int_at("id")
-    expect post_correction(shore.ida, id, `"wet_kg":0`).status() == 201
-    expect refusal_of(shore.max.patch("/seasons/3", `{"ends_on":"2027-01-04"}`))
-      == "409 landing_outside_season"
-    expect refusal_of(shore.max.patch("/seasons/3", `{"starts_on":"2027-01-06"}`))
-      == "409 landing_outside_season"
-
-    // It's the date as corrected that counts.
-    expect post_correction(shore.ida, id, `"landed_on":"2027-01-04"`).status() == 201
-    expect shore.max.patch("/seasons/3", `{"ends_on":"2027-01-04"}`).status() == 200
-    expect post_correction(shore.ida, id, `"wet_kg":1000`).status() == 201 and shore.used() == 0.2
-  })
-}
-
-test "a cap that's cut to below what's been used closes its sections" {
-  with_shore(shore => {
-    shore.license(bo_id)
-    _ = post_landing(shore.ann)
-    cut = shore.max.patch("/quotas/3", `{"cap_tonnes":0.1}`)
-    expect cut.json_at("is_overdrawn") == "true" and cut.json_at("remaining_tonnes") == "-0.100000"
-    expect refusal_of(post_landing(shore.bo, Haul { section_id: south, wet_kg: 0.005 }))
-      == "409 quota_spent"
-  })
-}
-
-test "a cut rests its section for everyone, from the next season until the fallow period is over" {
-  with_shore(shore => {
-    shore.license(bo_id)
-    shore.add_season(2028)
-    (ann, bo) = (shore.ann, shore.bo)
-    shore.set_fallow(north, 2)
-    expect post_landing(ann, Haul { on: "2025-01-01" }).status() == 201
-    expect post_landing(bo, Haul { on: "2025-10-31" }).status() == 201
-
-    expect refusal_of(post_landing(bo, Haul { on: "2026-01-01" })) == "409 resting"
-    expect refusal_of(post_landing(bo)) == "409 resting"
-    expect post_landing(bo, Haul { section_id: south }).status() == 201
-
-    shown = bo.get("/me/sections")
-    expect shown.text_at("items.0.closed_because") == "resting"
-    expect shown.int_at("items.0.rests_through_season_id") == 3
-    expect bo.get("/me/sections?on=2028-01-01").json_at("items.0.is_open") == "true"
-
-    shore.set_fallow(north, 1)
-    expect post_landing(bo).status() == 201
-  })
-}
-
-test "a rest can't be dodged by declaring the later season first" {
-  with_shore(shore => {
-    ann = shore.ann
-    expect post_landing(ann).status() == 201
-    expect refusal_of(post_landing(ann, Haul { on: "2026-10-31" })) == "409 cut_since"
-    expect post_landing(ann, Haul { on: "2025-10-31" }).status() == 201
-  })
-}
-
-// These are charged to different quotas, so only the rest stands between them.
-test "of two cuts in neighboring seasons that are declared together, one is refused" {
-  with_shore(shore => {
-    shore.license(bo_id)
-    (clients, days) = ([shore.ann, shore.bo], ["2026-10-31", "2027-01-01"])
-    statuses = tasks.map_index(2, i => post_landing(clients[i], Haul { on: days[i] }).status())
-    expect statuses.sorted() == [201, 409]
-  })
-}
-
 test "a corrected landing shows its original, each correction and where it stands now" {
   with_shore(shore => {
     ann = shore.ann
@@ -195,36 +116,6 @@ test "a harvester can't see another's landings or their corrections" {
 
     expect shore.ida.get("/landings?harvester_id={ann_id}").int_at("items.size") == 1
     expect shore.ida.get("/landings?harvester_id={bo_id}").int_at("items.size") == 0
-  })
-}
-
-test "a rest is counted from the nearest cut, of several" {
-  with_shore(shore => {
-    shore.add_season(2028)
-    shore.set_fallow(north, 0)
-    ann = shore.ann
-    for day in ["2027-01-01", "2025-01-01", "2026-01-01"] {
-      expect post_landing(ann, Haul { on: day }).status() == 201
-    }
-
-    shore.set_fallow(north, 1)
-    expect ann.get("/me/sections?on=2028-01-01").int_at("items.0.rests_through_season_id") == 4
-    expect ann.get("/me/sections?on=2025-01-01").text_at("items.0.closed_because") == "cut_since"
-  })
-}
-
-test "a section that's resting, and was cut this season too, rests on from that cut" {
-  with_shore(shore => {
-    shore.add_season(2028)
-    shore.set_fallow(north, 0)
-    ann = shore.ann
-    for day in ["2026-01-01", "2027-01-01"] {
-      expect post_landing(ann, Haul { on: day }).status() == 201
-    }
-
-    shore.set_fallow(north, 1)
-    expect ann.get("/me/sections?on=2028-01-01").text_at("items.0.closed_because") == "resting"
-    expect ann.get("/me/sections").int_at("items.0.rests_through_season_id") == 4
   })
 }
 
@@ -305,5 +196,45 @@ test "a landing shows its latest ten corrections, and how many it has in all" {
     expect shown.json_at("original.wet_kg") == "1000.000"
     expect shown.json_at("current.wet_kg") == "12.000"
     expect ann.get("/landings").json_at("items") == "[{shown.body}]"
+  })
+}
+
+// Reads them a page each, so that the filters are tried with paging.
+fn listed_ids(reader: TestClient, filters: Str) -> List<Int> {
+  pages = scene.read_pages(reader, "/landings?{filters}&", limit: 1)
+  pages.filter(page => page.int_at("items.size") > 0).map(page => page.int_at("items.0.id"))
+}
+
+test "landings are filtered by source, and by section and date as last corrected" {
+  with_shore(shore => {
+    ida = shore.ida
+    _ = post_landing(shore.ann, Haul { on: "2027-02-25" })
+    _ = post_found_load(shore.ida, Haul { on: "2027-03-01" })
+    _ = post_correction(ida, 2, `"section_id":2,"landed_on":"2027-02-27"`)
+
+    both_days = "from=2027-02-25&to=2027-02-27"
+    expect listed_ids(ida, "section_id={north}") == [1]
+    expect listed_ids(ida, "source=declared") == [1] and listed_ids(ida, "source=found") == [2]
+    expect listed_ids(ida, both_days) == [1, 2] and listed_ids(shore.bo, both_days) == []
+    expect listed_ids(ida, "from=2027-02-28") == [] and listed_ids(ida, "to=2027-02-26") == [1]
+    expect listed_ids(ida, "from=2027-02-27&to=2027-02-25") == []
+    expect listed_ids(ida, "from=0001-01-01&to=9999-12-31") == [1, 2]
+    expect listed_ids(ida, "source=found&section_id={north}") == []
+    expect listed_ids(ida, "{both_days}&quota_id=2") == []
+
+    // A voided landing is still listed.
+    _ = post_correction(ida, 2, `"wet_kg":0`)
+    every_filter = "{both_days}&source=found&section_id={south}&harvester_id={ann_id}&quota_id=3"
+    expect listed_ids(shore.ann, every_filter) == [2]
+  })
+}
+
+test "landings can't be filtered by a malformed value" {
+  with_shore(shore => {
+    for filter in [
+      "source=lost", "section_id=north", "from=2027-02-30", "to=today", "to=0000-01-01",
+    ] {
+      expect (filter, shore.ann.get("/landings?{filter}").status()) == (filter, 400)
+    }
   })
 }

@@ -2,7 +2,7 @@ import keys
 import tasks
 import server/scenarios
 import ./scene { add_person, new_section, post_quota, post_season, refusal_of, with_server }
-import ./test_shore { post_landing, with_shore }
+import ./test_shore { Haul, bo_id, post_landing, south, with_shore }
 
 with scenarios
 with keys.Keys, KeyChecks = scene.server_keys()
@@ -71,5 +71,16 @@ test "a quota that was ever charged can't be deleted, even once its landing has 
 
     expect max.delete("/quotas/1").status() == 204
     expect max.delete("/quotas/1").status() == 404
+  })
+}
+
+test "a cap that's cut to below what's been used closes its sections" {
+  with_shore(shore => {
+    shore.license(bo_id)
+    _ = post_landing(shore.ann)
+    cut = shore.max.patch("/quotas/3", `{"cap_tonnes":0.1}`)
+    expect cut.json_at("is_overdrawn") == "true" and cut.json_at("remaining_tonnes") == "-0.100000"
+    expect refusal_of(post_landing(shore.bo, Haul { section_id: south, wet_kg: 0.005 }))
+      == "409 quota_spent"
   })
 }

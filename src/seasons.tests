@@ -1,7 +1,7 @@
 import keys
 import tasks
 import server/scenarios { Reply, TestClient }
-import ./scene { add_person, post_season, refusal_of, with_server }
+import ./scene { add_person, post_correction, post_season, refusal_of, with_server }
 import ./test_shore { post_landing, with_shore }
 
 with scenarios
@@ -24,6 +24,33 @@ test "seasons are numbered in order, and never overlap" {
   })
 }
 
+test "a landing keeps its season" {
+  with_shore(shore => {
+    _ = post_landing(shore.ann)
+    expect refusal_of(shore.max.patch("/seasons/3", `{"ends_on":"2027-01-04"}`))
+      == "409 landing_outside_season"
+    expect refusal_of(shore.max.patch("/seasons/3", `{"starts_on":"2027-01-06"}`))
+      == "409 landing_outside_season"
+    expect shore.max.patch("/seasons/3", `{"ends_on":"2027-01-05"}`).status() == 200
+  })
+}
+
+test "a voided landing keeps its season too, so that it can be restored" {
+  with_shore(shore => {
+    id = post_landing(shore.ann).int_at("id")
+    expect post_correction(shore.ida, id, `"wet_kg":0`).status() == 201
+    expect refusal_of(shore.max.patch("/seasons/3", `{"ends_on":"2027-01-04"}`))
+      == "409 landing_outside_season"
+    expect refusal_of(shore.max.patch("/seasons/3", `{"starts_on":"2027-01-06"}`))
+      == "409 landing_outside_season"
+
+    // It's the date as corrected that counts.
+    expect post_correction(shore.ida, id, `"landed_on":"2027-01-04"`).status() == 201
+    expect shore.max.patch("/seasons/3", `{"ends_on":"2027-01-04"}`).status() == 200
+    expect post_correction(shore.ida, id, `"wet_kg":1000`).status() == 201 and shore.used() == 0.2
+  })
+}
+
 test "a season's dates are refused for their order first, and then for a landing" {
   with_shore(shore => {
     (max, out_of_order) = (shore.max, "409 seasons_out_of_order")
@@ -34,7 +61,7 @@ test "a season's dates are refused for their order first, and then for a landing
 
     id = post_landing(shore.ann).int_at("id")
     if each(false, true) {
-      expect scene.post_correction(shore.ida, id, `"wet_kg":0`).status() == 201
+      expect post_correction(shore.ida, id, `"wet_kg":0`).status() == 201
     }
 
     expect refusal_of(max.patch("/seasons/3", `{"starts_on":"2027-01-06"}`))
