@@ -328,19 +328,7 @@ test "a landing from before there were found loads is a declared one" {
   })
 }
 
-test "a season can't be moved off its landing by deleting it and adding it again" {
-  with_shore(shore => {
-    _ = post_landing(shore.ann)
-    readd: Sql = """
-      with gone as (delete from season where id = 3 returning *)
-      insert into season select id, name, '2027-06-01', ends_on from gone
-      """
-    expect outcome([readd]) != "saved"
-    expect post_correction(shore.ida, 1, `"wet_kg":0`).status() == 201
-  })
-}
-
-// The ways to give season 3, which is the last, another first day.
+// The ways to give season 3 another first day. Renumbering needs it to be the last.
 type Rewrite = update | upsert | delete_and_add | renumber_and_add
 
 fn start_season_on(rewrite: Rewrite, day: Int) -> Sql {
@@ -372,10 +360,15 @@ test "however a season's row is rewritten, its landings stay in it, even voided 
       expect post_correction(shore.ida, 1, `"wet_kg":0`).status() == 201
     }
 
-    expect outcome([start_season_on(each(Rewrite.all), 1)])
-      == "That would leave a landing outside its season."
+    refusal = "That would leave a landing outside its season."
+    expect outcome([start_season_on(each(Rewrite.all), 1)]) == refusal
     expect outcome([start_season_on(:update, 0)]) == "saved"
     expect post_correction(shore.ida, 1, `"wet_kg":1`).status() == 201
+
+    // Nor does it help that the season is no longer the last.
+    shore.add_season(2028)
+    expect outcome([start_season_on(:delete_and_add, 1)]) == refusal
+    expect post_correction(shore.ida, 1, `"wet_kg":0`).status() == 201
   })
 }
 

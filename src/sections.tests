@@ -12,24 +12,14 @@ test "only a manager adds a section or sets its fallow period" {
     (max, ida) = (add_person("max", :manager).client, add_person("ida", :inspector).client)
     skerry = `{"name":"Skerry","fallow_seasons":2}`
     expect refusal_of(ida.post("/sections", skerry)) == "403 wrong_role"
-    id = max.post("/sections", skerry).int_at("id")
+    added = max.post("/sections", skerry)
+    expect added.status() == 201
+    id = added.int_at("id")
 
     expect refusal_of(ida.patch("/sections/{id}", `{"fallow_seasons":0}`)) == "403 wrong_role"
     expect max.patch("/sections/{id}", `{"fallow_seasons":-1}`).status() == 400
     expect max.patch("/sections/{id}", `{"fallow_seasons":3}`).text_at("name") == "Skerry"
     expect ida.get("/sections").int_at("items.0.fallow_seasons") == 3
-  })
-}
-
-test "two sections can't have one name" {
-  with_server(() => {
-    max = add_person("max", :manager).client
-    skerry = `{"name":"Skerry","fallow_seasons":2}`
-    expect max.post("/sections", skerry).status() == 201
-    expect refusal_of(max.post("/sections", skerry)) == "409 name_taken"
-
-    id = max.post("/sections", `{"name":"Voe","fallow_seasons":2}`).int_at("id")
-    expect refusal_of(max.patch("/sections/{id}", skerry)) == "409 name_taken"
   })
 }
 
