@@ -1,5 +1,9 @@
 #!/usr/bin/env python3
-"""Runs two copies of the built server on one database, and has a crowd race for one quota."""
+"""Runs two copies of the built server on one database, for what a simulation can't show.
+
+That's real races between the copies, the largest requests and replies, revocations in the middle of
+writes, clients that stall or flood, and speed beside many landings. The end of the file has each job.
+"""
 import collections
 import concurrent.futures
 import contextlib
