@@ -131,6 +131,21 @@ test "a harvester is told the same once a load is corrected or voided" {
   })
 }
 
+test "a correction adds no breach, and shows the harvester its own inspector and reason" {
+  with_shore(shore => {
+    expect breaches_of(post_found_load(shore.ida)) == "[]"
+    expect refusal_of(post_correction(shore.ida, 1, `"wet_kg":null,"water_fraction":0.5`))
+      == "400 wet_kg"
+    corrected = post_correction(shore.ida, 1, `"wet_kg":6000`)
+    expect corrected.status() == 201 and corrected.json_at("overdraws") == "true"
+
+    expect breaches_told(shore.ann, 1) == "[]"
+    shown = shore.ann.get("/landings/1")
+    expect shown.int_at("corrections.0.inspector_id") == ida_id
+    expect shown.text_at("corrections.0.reason") == "Weighed again"
+  })
+}
+
 test "no harvester is told of a load that names nobody" {
   with_shore(shore => {
     _ = post_found_load(shore.ida, Haul { harvester_id: none, wet_kg: 6000 })
@@ -218,6 +233,23 @@ test "only an inspector's sound record is saved, and only once for each key" {
     (first, again) = (post_found_load(retrying), post_found_load(retrying))
     expect first.status() == 201 and again.status() == 201 and again.body == first.body
     expect shore.used() == 0.2
+  })
+}
+
+test "a found load needs a season, and its harvester is checked before its weight" {
+  with_shore(shore => {
+    expect refusal_of(post_found_load(shore.ida, Haul { on: "2026-11-15" })) == "409 no_quota"
+    expect refusal_of(post_found_load(shore.ida, Haul { wet_kg: 0, harvester_id: max_id }))
+      == "400 harvester_id"
+  })
+}
+
+test "a found load whose harvester is null names nobody, so it can still be declared" {
+  with_shore(shore => {
+    body = Haul { harvester_id: none }.body(:found).replace("}", `,"harvester_id":null}`)
+    found = shore.ida.post("/found-loads", body)
+    expect breaches_of(found) == "[]" and found.json_at("harvester_id") == "null"
+    expect post_landing(shore.ann).status() == 201 and shore.used() == 0.4
   })
 }
 

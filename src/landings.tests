@@ -59,6 +59,15 @@ test "a weight or a fraction that makes no sense is refused, and not rounded" {
   })
 }
 
+test "a load's wet weight has a limit, but any water fraction under 1 is believed" {
+  with_shore(shore => {
+    expect refusal_of(post_landing(shore.ann, Haul { wet_kg: 100_000_000.001 })) == "400 wet_kg"
+    expect post_landing(shore.ann, Haul { wet_kg: 10_000_000, water_fraction: 0.9999 }).status()
+      == 201
+    expect shore.used() == 1
+  })
+}
+
 test "declarations that arrive together never take more than the quota" {
   with_shore(shore => {
     shore.license(bo_id)

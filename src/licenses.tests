@@ -1,6 +1,7 @@
 import keys
 import server/scenarios
 import ./scene { add_person, new_section, post_license, refusal_of, with_server }
+import ./test_shore { Haul, ann_id, north, post_landing, south, with_shore }
 
 with scenarios
 with keys.Keys, KeyChecks = scene.server_keys()
@@ -43,5 +44,22 @@ test "a revoked license stays on record, with when it was revoked" {
     scenarios.wait(1m)
     expect max.post("/licenses/{id}/revoke", "").status() == 200
     expect ann.client.get("/licenses").text_at("items.0.revoked_at") == revoked_at
+  })
+}
+
+test "a harvester may cut a section until the last of their licenses for it is revoked" {
+  with_shore(shore => {
+    (first, second) = (1, post_license(shore.max, ann_id, north).int_at("id"))
+    expect shore.max.post("/licenses/{first}/revoke", "").status() == 200
+    expect post_landing(shore.ann).status() == 201
+
+    listed = shore.max.get("/licenses?section_id={north}")
+    expect listed.int_at("items.size") == 2
+    expect listed.int_at("items.0.id") == first and listed.json_at("items.0.revoked_at") != "null"
+    expect listed.int_at("items.1.id") == second and listed.json_at("items.1.revoked_at") == "null"
+
+    expect shore.max.post("/licenses/{second}/revoke", "").status() == 200
+    expect refusal_of(post_landing(shore.ann)) == "403 not_licensed"
+    expect post_landing(shore.ann, Haul { section_id: south }).status() == 201
   })
 }

@@ -38,6 +38,15 @@ test "a harvester's sections aren't listed for today when the day is given by a 
   })
 }
 
+test "a page's limit is from 1 to 200" {
+  with_shore(shore => {
+    expect shore.max.get("/sections?limit=200").status() == 200
+    for limit in [201, 0] {
+      expect refusal_of(shore.max.get("/sections?limit={limit}")) == "400 limit"
+    }
+  })
+}
+
 // What README.md says that each list takes, besides `after` and `limit`.
 fn filters_of(list: Str) -> List<Text> {
   match list {

@@ -2,7 +2,7 @@ import keys
 import tasks
 import server/scenarios
 import ./scene { add_person, new_section, post_quota, post_season, refusal_of, with_server }
-import ./test_shore { Haul, bo_id, post_landing, south, with_shore }
+import ./test_shore { Haul, bo_id, post_found_load, post_landing, south, with_shore }
 
 with scenarios
 with keys.Keys, KeyChecks = scene.server_keys()
@@ -82,5 +82,34 @@ test "a cap that's cut to below what's been used closes its sections" {
     expect cut.json_at("is_overdrawn") == "true" and cut.json_at("remaining_tonnes") == "-0.100000"
     expect refusal_of(post_landing(shore.bo, Haul { section_id: south, wet_kg: 0.005 }))
       == "409 quota_spent"
+  })
+}
+
+test "an overdraft stays in its own season, and a rest counts a season that has no quota" {
+  with_shore(shore => {
+    expect shore.max.delete("/quotas/2").status() == 204
+    found = post_found_load(shore.ida, Haul { on: "2025-06-01", wet_kg: 6000 })
+    expect found.json_at("finding.breaches") == `["over_quota"]`
+
+    in_2026 = shore.ann.get("/me/sections?on=2026-06-01")
+    expect in_2026.text_at("items.0.closed_because") == "resting"
+    expect in_2026.int_at("items.0.rests_through_season_id") == 2
+    expect in_2026.text_at("items.1.closed_because") == "no_quota"
+    for at in 0..2 {
+      expect in_2026.json_at("items.{at}.remaining_tonnes") == "null"
+    }
+
+    in_2027 = shore.ann.get("/me/sections?on=2027-01-05")
+    expect in_2027.json_at("items.0.is_open") == "true"
+    expect in_2027.json_at("items.0.remaining_tonnes") == "1.000000"
+
+    for (is_overdrawn, id) in [(true, 1), (false, 3)] {
+      listed = shore.max.get("/quotas?is_overdrawn={is_overdrawn}")
+      expect listed.int_at("items.size") == 1 and listed.int_at("items.0.id") == id
+    }
+
+    renamed = shore.max.patch("/quotas/1", `{"name":"Renamed"}`)
+    expect renamed.text_at("name") == "Renamed" and renamed.json_at("cap_tonnes") == "1.000000"
+    expect shore.used(quota: 1) == 1.2
   })
 }

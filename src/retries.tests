@@ -2,7 +2,7 @@
 import keys
 import server/scenarios { Reply, TestClient }
 import ./scene { add_person, refusal_of, tables }
-import ./test_shore { Shore, bo_id, with_shore }
+import ./test_shore { Haul, Shore, bo_id, post_landing, with_shore }
 
 with scenarios
 with keys.Keys, KeyChecks = scene.server_keys()
@@ -84,5 +84,18 @@ test "a repeat doesn't show a quota that has since been deleted, or make it agai
     before = tables()
     again = scene.post_quota(retrying, 3, [reef], 1)
     expect refusal_of(again) == "409 already_done" and tables() == before
+  })
+}
+
+test "another request under a used key is refused, and the key still gives its first answer" {
+  with_shore(shore => {
+    retrying = shore.ann.with_header("idempotency-key", "load 1")
+    first = post_landing(retrying)
+    expect first.status() == 201
+    expect refusal_of(post_landing(retrying, Haul { wet_kg: 900 })) == "409 key_reused"
+
+    again = post_landing(retrying)
+    expect again.status() == 201 and again.body == first.body
+    expect shore.used() == 0.2
   })
 }

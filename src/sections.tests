@@ -23,6 +23,15 @@ test "only a manager adds a section or sets its fallow period" {
   })
 }
 
+test "a name may have 200 characters, and a fallow period 1,000 seasons" {
+  with_server(() => {
+    max = add_person("max", :manager).client
+    expect max.post("/sections", terms("x".repeat(200), 1000)).status() == 201
+    expect refusal_of(max.post("/sections", terms("x".repeat(201), 1000))) == "400 name"
+    expect refusal_of(max.post("/sections", terms("Reef", 1001))) == "400 fallow_seasons"
+  })
+}
+
 test "a section can't be renamed to a name that's taken, but may keep its own" {
   with_server(() => {
     max = add_person("max", :manager).client
