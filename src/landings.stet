@@ -1,26 +1,19 @@
-// Harvesters declare landings, and a refused one leaves no record. Every landing, declared or
-// found, is shown here with its corrections.
+// Shows every landing, declared or found, with its corrections.
 import error
-import format { Flat }
 import json { Json }
 import sql { Row }
 import time { Date }
 import server/db { Page, Tx }
-import server/http { Created }
-import server/row
+import server/http
 import server/row_ids { Id }
 import server/verbs { Verbs }
-import ./access { Declarant, Landings, User }
+import ./access { Landings, User }
 import ./corrections { Correction }
 import ./fields { NamesOnly, Paging }
 import ./ledger { Entry }
-import ./matches
-import ./rules { Breach, Load, Source }
-import ./shore_time
-import ./standings
+import ./rules { Breach, Source }
 
 pub fn add_routes(edit router: http.Router<access.Bearer>) {
-  router.change("POST /landings", declare)
   router.query("GET /landings", list_landings)
   router.query("GET /landings/:id", show_landing)
 }
@@ -103,49 +96,6 @@ pub fn Stored.view(self, history: History, shows_whole_finding: Bool) -> Landing
     corrections: history.latest,
     correction_count: history.count,
   }
-}
-
-data Declaration is Json { load: Flat<Load>, another_load: Bool = false }
-
-// It's the declarant's turn, so nobody can change the standing before this commits.
-fn declare(declarant: Declarant, edit tx: Tx, declaration: Declaration) -> Created<Landing> {
-  // A load that's answered as accepted has been saved once, and charged once.
-  claim if succeeds {
-    save.calls.size == 1 and ledger.add_charge.calls.size == 1 and ledger.add_charge returned _
-  }
-
-  // Nothing here turns away a load that the rules accept.
-  claim after rules.accept(_, _, _, _) returned _ { save called }
-
-  // It's taken for a repeat just when it matches a found load, and isn't said to be another.
-  claim before rules.accept(_, _, _, is_repeat) {
-    is_repeat == (not declaration.another_load and matches.any_found_load returned true)
-  }
-
-  (harvester, load) = (declarant.harvester, declaration.load.value)
-  is_repeat = not declaration.another_load and matches.any_found_load(edit tx, harvester, load)
-  standing = standings.find(edit tx, harvester, load.section_id, load.landed_on)
-  charge = rules.accept(load, standing, shore_time.today(), is_repeat) catch refusal {
-    fail refusal.as_error()
-  }
-
-  entry = Entry { load: Flat(load), charge: Flat(charge) }
-  stored = save(edit tx, declarant, entry, declaration.another_load)
-  ledger.add_charge(edit tx, stored.id, entry)
-  Created(stored.view(History {}, shows_whole_finding: false))
-}
-
-fn save(edit tx: Tx, declarant: Declarant, entry: Entry, another_load: Bool) -> Stored {
-  (load, charge) = (entry.load.value, entry.charge.value)
-  row.required(tx.execute_one<Stored>("""
-    insert into {declarant.landings()}
-      (harvester_id, another_load,
-        section_id, landed_on, wet_kg, water_fraction, season_id, quota_id, dry_tonnes)
-    values ({declarant.harvester.id}, {another_load},
-      {load.section_id}, {load.landed_on}, {load.wet_kg}, {load.water_fraction},
-      {charge.season_id}, {charge.quota_id}, {charge.dry_tonnes})
-    returning *
-    """))
 }
 
 // Its finding tells of no inspector, no reason, no rest where there was no license, and no later

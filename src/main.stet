@@ -39,6 +39,7 @@ import ./access
 import ./accounts
 import ./corrections
 import ./database
+import ./declarations
 import ./found_loads
 import ./landings
 import ./ledger
@@ -71,7 +72,7 @@ claim before rules.assess(_, _, today, _, _) inside db.change {
 
 // A declaration is saved just as it was accepted, on the facts for its own harvester, section and
 // date.
-claim before landings.save(_, declarant, entry, _) inside db.change {
+claim before declarations.save(_, declarant, entry, _) inside db.change {
   any standings.find(_, harvester, section_id, day) returned found {
     harvester.id == declarant.harvester.id
       and section_id == entry.load.value.section_id
@@ -82,7 +83,7 @@ claim before landings.save(_, declarant, entry, _) inside db.change {
   }
 }
 
-claim never uses access.Declarant.landings except [landings.save]
+claim never uses access.Declarant.landings except [declarations.save]
 
 // A found load is saved with the charge and the breaches that were worked out for it, on the facts
 // for its own section and date, and for the harvester that it names.
@@ -111,7 +112,7 @@ claim before found_loads.save(_, _, found, entry, breaches) inside db.change {
 claim never uses access.Inspector.found_loads except [found_loads.save]
 
 // Unless it's said to be another, a harvester's load is saved only once it was seen to match none.
-claim before landings.save(_, declarant, entry, another_load) inside db.change {
+claim before declarations.save(_, declarant, entry, another_load) inside db.change {
   another_load or any matches.any_found_load(_, harvester, load) returned has_match {
     harvester.id == declarant.harvester.id and load == entry.load.value and not has_match
   }
@@ -127,7 +128,7 @@ claim before found_loads.save(_, _, found, entry, _) inside db.change {
 
 // The ledger is given the figures that were saved.
 claim before ledger.add_charge(_, landing_id, entry) inside db.change {
-  any landings.save(_, _, saved, _) returned declared {
+  any declarations.save(_, _, saved, _) returned declared {
     declared.id == landing_id and saved == entry
   }
     or any found_loads.save(_, _, _, saved, _) returned found {
@@ -160,6 +161,7 @@ fn add_routes(edit router: http.Router<access.Bearer>) {
   licenses.add_routes(edit router)
   quotas.add_routes(edit router)
   standings.add_routes(edit router)
+  declarations.add_routes(edit router)
   landings.add_routes(edit router)
   found_loads.add_routes(edit router)
   corrections.add_routes(edit router)
