@@ -47,7 +47,7 @@ fn list_corrections(
 }
 
 // A field that's left out stays as it is now. A wet weight of 0 voids the landing.
-data Findings {
+data NewCorrection {
   reason: Reason,
   section_id: Int?,
   landed_on: Date?,
@@ -55,9 +55,9 @@ data Findings {
   water_fraction: WaterFraction?,
 }
 
-Findings is Json { null_is_none = false }
+NewCorrection is Json { null_is_none = false }
 
-fn Findings.applied_to(self, load: Load) -> Load {
+fn NewCorrection.applied_to(self, load: Load) -> Load {
   Load {
     section_id: @section_id else load.section_id,
     landed_on: @landed_on else load.landed_on,
@@ -67,14 +67,14 @@ fn Findings.applied_to(self, load: Load) -> Load {
 }
 
 // A correction records what happened, so no license, deadline, rest or cap stands in its way.
-fn correct(inspector: Inspector, edit tx: Tx, id: Int, findings: Findings) -> Created<Correction> {
+fn correct(inspector: Inspector, edit tx: Tx, id: Int, new: NewCorrection) -> Created<Correction> {
   // A correction that's answered as made has been saved once, and has moved the balance once.
   claim if succeeds {
     save returned _ and save.calls.size == 1 and ledger.replace_charge.calls.size == 1
   }
 
   before = current_entry(edit tx, inspector, id)
-  load = findings.applied_to(before.load.value)
+  load = new.applied_to(before.load.value)
   if load == before.load.value {
     fail error.conflict("The landing already has those figures.", code: "nothing_changed")
   }
@@ -86,7 +86,7 @@ fn correct(inspector: Inspector, edit tx: Tx, id: Int, findings: Findings) -> Cr
   charge = find_charge(edit tx, load)
   after = Entry { load: Flat(load), charge: Flat(charge) }
   overdraws = ledger.replace_charge(edit tx, inspector, id, before.charge.value, after)
-  Created(save(edit tx, inspector, id, findings.reason, after, overdraws))
+  Created(save(edit tx, inspector, id, new.reason, after, overdraws))
 }
 
 fn save(

@@ -83,11 +83,11 @@ pub fn post_quota(manager: TestClient, season_id: Int, section_ids: [Int], cap: 
   manager.post("/quotas", body.put("section_ids", section_ids).finish())
 }
 
-// `findings` is the JSON members that go beside the reason.
-pub fn post_correction(inspector: TestClient, landing_id: Int, findings: Str) -> Reply {
+// `changes` is the JSON members that go beside the reason.
+pub fn post_correction(inspector: TestClient, landing_id: Int, changes: Str) -> Reply {
   inspector.post(
     "/landings/{landing_id}/corrections",
-    `{"reason":"Weighed again",` + findings + "}",
+    `{"reason":"Weighed again",` + changes + "}",
   )
 }
 

@@ -95,8 +95,8 @@ def race_for_a_quota(manager, inspector, harvesters):
         return reply.get("code", status)
 
     def correct(n):
-        findings = dict(reason="Weighed again", wet_kg=1500)
-        status, reply = call(inspector, "POST", f"/landings/{landings[n]['id']}/corrections", findings, n % 2)
+        correction = dict(reason="Weighed again", wet_kg=1500)
+        status, reply = call(inspector, "POST", f"/landings/{landings[n]['id']}/corrections", correction, n % 2)
         return status, reply.get("overdraws")
 
     with concurrent.futures.ThreadPoolExecutor(40) as pool:
