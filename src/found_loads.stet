@@ -12,7 +12,7 @@ import ./fields { Reason }
 import ./landings { History, Landing, Stored }
 import ./ledger { Entry }
 import ./matches
-import ./rules { Breach, Load }
+import ./rules { Assessment, Load }
 import ./shore_time
 import ./standings
 
@@ -62,26 +62,19 @@ fn record(inspector: Inspector, edit tx: Tx, found: FoundLoad) -> Created<Landin
     fail refusal.as_error()
   }
 
-  entry = Entry { load: Flat(load), charge: Flat(assessed.charge) }
-  stored = save(edit tx, inspector, found, entry, assessed.breaches)
-  ledger.add_charge(edit tx, stored.id, entry)
+  stored = save(edit tx, inspector, found, assessed)
+  ledger.add_charge(edit tx, stored.id, Entry { load: found.load, charge: Flat(assessed.charge) })
   Created(stored.view(History {}, shows_whole_finding: true))
 }
 
-fn save(
-  edit tx: Tx,
-  inspector: Inspector,
-  found: FoundLoad,
-  entry: Entry,
-  breaches: List<Breach>,
-) -> Stored {
-  (load, charge) = (entry.load.value, entry.charge.value)
+fn save(edit tx: Tx, inspector: Inspector, found: FoundLoad, assessed: Assessment) -> Stored {
+  (load, charge) = (found.load.value, assessed.charge)
   row.required(tx.execute_one<Stored>("""
     insert into {inspector.found_loads()}
       (source, harvester_id, another_load, inspector_id, reason, breaches,
         section_id, landed_on, wet_kg, water_fraction, season_id, quota_id, dry_tonnes)
     values ('found', {found.harvester_id}, {found.another_load},
-      {inspector.id}, {found.reason}, {breaches}::text[],
+      {inspector.id}, {found.reason}, {assessed.breaches}::text[],
       {load.section_id}, {load.landed_on}, {load.wet_kg}, {load.water_fraction},
       {charge.season_id}, {charge.quota_id}, {charge.dry_tonnes})
     returning *

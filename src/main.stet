@@ -87,12 +87,10 @@ claim never uses access.Declarant.landings except [declarations.save]
 
 // A found load is saved with the charge and the breaches that were worked out for it, on the facts
 // for its own section and date, and for the harvester that it names.
-claim before found_loads.save(_, _, found, entry, breaches) inside db.change {
+claim before found_loads.save(_, _, found, saved) inside db.change {
   any rules.assess(load, standing, _, is_unlicensed, _) returned assessed {
     load == found.load.value
-      and load == entry.load.value
-      and assessed.charge == entry.charge.value
-      and assessed.breaches == breaches
+      and assessed == saved
       and (any standings.inspect(_, _, section_id, day) returned facts {
         section_id == load.section_id and day == load.landed_on and facts == standing
       })
@@ -118,10 +116,10 @@ claim before declarations.save(_, declarant, entry, another_load) inside db.chan
   }
 }
 
-claim before found_loads.save(_, _, found, entry, _) inside db.change {
+claim before found_loads.save(_, _, found, _) inside db.change {
   if found.harvester_id is some(id) and not found.another_load {
     any matches.any_landing(_, harvester, load) returned has_match {
-      harvester.id == id and load == entry.load.value and not has_match
+      harvester.id == id and load == found.load.value and not has_match
     }
   }
 }
@@ -131,8 +129,10 @@ claim before ledger.add_charge(_, landing_id, entry) inside db.change {
   any declarations.save(_, _, saved, _) returned declared {
     declared.id == landing_id and saved == entry
   }
-    or any found_loads.save(_, _, _, saved, _) returned found {
-      found.id == landing_id and saved == entry
+    or any found_loads.save(_, _, found, assessed) returned recorded {
+      recorded.id == landing_id
+        and found.load.value == entry.load.value
+        and assessed.charge == entry.charge.value
     }
 }
 
