@@ -12,7 +12,7 @@
 //    correction_is_final and correction_is_kept.
 // 6. The flag: adjustment.settle, and correction_flags_overdraw.
 // 7. Privacy: a statement gets its rows from access.stet. access.tests and privacy.tests try each
-//    route, and standings.stet ends with two proofs about others' cuts.
+//    route, and proof_only/standings.stet has two proofs about others' cuts.
 //    Unless access.User.may_see_whole_findings, landings.Stored.view leaves out a finding's
 //    inspector and reason, and rules.told_to_harvester leaves out the cuts that they may not know.
 //    GET /corrections pages all of access.visible_corrections, and main.tests reads each landing's

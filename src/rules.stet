@@ -1,5 +1,7 @@
 // Decides whether a section is open, whether a declaration is accepted, and which rules a found
 // load broke. It uses no database: standings.stet finds the facts.
+part proof_only/rules
+
 import error
 import json { Json }
 import sql { Row }
@@ -250,25 +252,6 @@ pub fn assess(
   Assessment { charge: Charge { quota_id: quota.id, season_id, dry_tonnes }, breaches }
 }
 
-// Nobody is blamed for a load that they could have declared, and no load that would have been
-// refused gets a clean finding. Nothing calls this code, which is only here to be proved.
-pub fn is_clean_just_when_declarable(
-  load: Load,
-  standing: Standing,
-  today: Date,
-  is_unlicensed: Bool,
-) -> Bool fails nothing {
-  claim result
-
-  licensed = if is_unlicensed { none } else { some(standing) }
-  declared = some(accept(load, licensed, today, is_repeat: false)) catch _ { none }
-  found = assess(load, standing, today, is_unlicensed, is_repeat: false) catch _ {
-    return declared is none
-  }
-
-  declared == if found.breaches.is_empty() { some(found.charge) } else { none }
-}
-
 // A rest tells of others' cuts, so rule 7 lets a harvester learn of it only where they're licensed.
 // They may learn of a later cut only if the section isn't resting.
 pub fn told_to_harvester(recorded: [Breach]) -> List<Breach> {
@@ -287,50 +270,4 @@ pub fn told_to_harvester(recorded: [Breach]) -> List<Breach> {
     :cut_since => was_licensed and not was_resting
     :not_licensed | :too_late | :over_quota => true
   })
-}
-
-spec fn has_quota(section: Standing?) -> Bool {
-  section is some(standing) and standing.season_id is not none and standing.quota is not none
-}
-
-// The last day for declaring it was before today.
-spec fn is_past_deadline(standing: Standing, load: Load, today: Date) -> Bool {
-  standing.declare_within_days is some(days)
-    and load.landed_on.day_number() + days < today.day_number()
-}
-
-// Since it was last cut, it hasn't yet had its fallow seasons.
-spec fn is_resting(standing: Standing) -> Bool {
-  standing.season_id is some(season)
-    and standing.last_cut is some(cut)
-    and seasons_between(cut, season) < standing.fallow_seasons
-}
-
-// By the cuts up to and including this season's.
-spec fn would_rest_in(standing: Standing, later: Int) -> Bool {
-  (standing.last_cut is some(cut) and seasons_between(cut, later) < standing.fallow_seasons)
-    or (standing.is_cut_in_season
-      and standing.season_id is some(season)
-      and seasons_between(season, later) < standing.fallow_seasons)
-}
-
-// A cut in this season would have a full rest on each side.
-pub spec fn is_rested(standing: Standing) -> Bool {
-  standing.season_id is not none
-    and not is_resting(standing)
-    and not is_cut_too_soon_after(standing)
-}
-
-spec fn is_cut_too_soon_after(standing: Standing) -> Bool {
-  standing.season_id is some(season)
-    and standing.next_cut is some(cut)
-    and seasons_between(season, cut) < standing.fallow_seasons
-}
-
-spec fn seasons_between(earlier: Int, later: Int) -> Int { later - earlier - 1 }
-
-pub spec fn has_room(standing: Standing, grams: Int) -> Bool {
-  standing.season_id is not none
-    and standing.quota is some(quota)
-    and quota.balance.used_tonnes.units + grams <= quota.balance.cap_tonnes.units
 }

@@ -85,10 +85,7 @@ pub fn post_quota(manager: TestClient, season_id: Int, section_ids: [Int], cap: 
 
 // `changes` is the JSON members that go beside the reason.
 pub fn post_correction(inspector: TestClient, landing_id: Int, changes: Str) -> Reply {
-  inspector.post(
-    "/landings/{landing_id}/corrections",
-    `{"reason":"Weighed again",` + changes + "}",
-  )
+  inspector.post("/landings/{landing_id}/corrections", `{"reason":"Weighed again",` + changes + "}")
 }
 
 // The status, and then the `code` and the `field` if it has them, as in "409 resting" or
