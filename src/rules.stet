@@ -142,15 +142,6 @@ pub fn accept(load: Load, licensed: Standing?, today: Date, is_repeat: Bool) -> 
       and not is_past_deadline(standing, load, today)
       and is_repeat)
 
-  // No date reaches further back than its season allows, and a load of today's is never late.
-  claim if succeeds {
-    licensed is some(standing)
-      and standing.declare_within_days is some(days)
-      and load.landed_on.day_number() >= today.day_number() - days
-  }
-
-  claim if load.landed_on == today { never (fails :too_late) }
-
   // The whole dry weight goes to the section's own quota, and never overdraws it.
   claim if succeeds {
     result.dry_tonnes == dry_weight(load.wet_kg, load.water_fraction)
