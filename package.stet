@@ -8,5 +8,6 @@ limits src/main.stet
   // One file says which rows a statement can reach. Plain SQL can reach any (stet doc POSTGRES).
   only src/access may use server/tables
   only src/ledger may use src/access.charges_for_ledger, src/access.quotas_for_ledger
+  only src/declarations, src/found_loads may use src/standings.find
   only src/main may use db.all_read_committed
   nobody may use db.unchecked

@@ -7,7 +7,7 @@ import server/db { Tx }
 import server/http { Created }
 import server/row
 import server/verbs { Verbs }
-import ./access { Harvester, Inspector }
+import ./access { Inspector }
 import ./fields { Reason }
 import ./landings { History, Landing, Stored }
 import ./ledger { Entry }
@@ -35,30 +35,23 @@ fn record(inspector: Inspector, edit tx: Tx, found: FoundLoad) -> Created<Landin
   }
 
   // Nothing here turns away a load for its breaches.
-  claim after rules.assess(_, _, _, _, _) returned _ { save called }
+  claim after rules.assess(_, _, _, _) returned _ { save called }
 
   // It's taken for a repeat just when it matches a landing, and isn't said to be another load.
-  claim before rules.assess(_, _, _, _, is_repeat) {
+  claim before rules.assess(_, _, _, is_repeat) {
     is_repeat == (not found.another_load and matches.any_landing returned true)
   }
 
   load = found.load.value
-  var is_unlicensed = false, is_repeat = false
-  if found.harvester_id is some(id) {
-    named = inspector.find_harvester(edit tx, id)
-    harvester = error.check_field("harvester_id", named, "isn't a harvester")
-    is_unlicensed = standings.find(edit tx, harvester, load.section_id, load.landed_on) is none
-    is_repeat = not found.another_load and matches.any_landing(edit tx, harvester, load)
-  }
+  harvester = found.harvester_id.map(id => {
+    error.check_field("harvester_id", inspector.find_harvester(edit tx, id), "isn't a harvester")
+  })
 
-  standing = standings.inspect(edit tx, inspector, load.section_id, load.landed_on)
-  assessed = rules.assess(
-    load,
-    standing,
-    shore_time.today(),
-    is_unlicensed,
-    is_repeat,
-  ) catch refusal {
+  is_repeat = not found.another_load
+    and harvester is some(named)
+    and matches.any_landing(edit tx, named, load)
+  standing = standings.find(edit tx, harvester, load.section_id, load.landed_on)
+  assessed = rules.assess(load, standing, shore_time.today(), is_repeat) catch refusal {
     fail refusal.as_error()
   }
 

@@ -3,7 +3,7 @@
 //
 // What keeps each rule in NOTES.md. The names with underscores are rules in database.stet.
 // 1. Caps: rules.accept, while writers take turns (access.stet), and declared_landing_fits_quota.
-// 2. Licenses: the query in standings.stet, and declared_landing_is_licensed.
+// 2. Licenses: the query in standings.stet and rules.accept, and declared_landing_is_licensed.
 // 3. Rests: that query and rules.accept, and declared_landing_keeps_rest.
 //    Rules 1 and 3 go by a row's season, under landing_is_in_season and correction_is_in_season.
 // 4. Balances: only ledger.stet changes one, under quota_adds_up, landing_is_charged,
@@ -56,7 +56,6 @@ import ./standings
 
 // The facts for a landing or a correction are read only once it's that writer's turn.
 claim before standings.find(_, _, _, _) inside db.change { access.wait_for_turn returned _ }
-claim before standings.inspect(_, _, _, _) inside db.change { access.wait_for_turn returned _ }
 claim before matches.any_among(_, _, _) inside db.change { access.wait_for_turn returned _ }
 claim before corrections.current_entry(_, _, _) inside db.change { access.wait_for_turn returned _ }
 claim before corrections.find_charge(_, _) inside db.change { access.wait_for_turn returned _ }
@@ -66,7 +65,7 @@ claim before rules.accept(_, _, today, _) inside db.change {
   any shore_time.today() returned day { day == today }
 }
 
-claim before rules.assess(_, _, today, _, _) inside db.change {
+claim before rules.assess(_, _, today, _) inside db.change {
   any shore_time.today() returned day { day == today }
 }
 
@@ -74,7 +73,7 @@ claim before rules.assess(_, _, today, _, _) inside db.change {
 // date.
 claim before declarations.save(_, declarant, entry, _) inside db.change {
   any standings.find(_, harvester, section_id, day) returned found {
-    harvester.id == declarant.harvester.id
+    harvester?.id == some(declarant.harvester.id)
       and section_id == entry.load.value.section_id
       and day == entry.load.value.landed_on
       and any rules.accept(load, standing, _, _) returned charge {
@@ -88,21 +87,12 @@ claim never uses access.Declarant.landings except [declarations.save]
 // A found load is saved with the charge and the breaches that were worked out for it, on the facts
 // for its own section and date, and for the harvester that it names.
 claim before found_loads.save(_, _, found, saved) inside db.change {
-  any rules.assess(load, standing, _, is_unlicensed, _) returned assessed {
-    load == found.load.value
-      and assessed == saved
-      and (any standings.inspect(_, _, section_id, day) returned facts {
-        section_id == load.section_id and day == load.landed_on and facts == standing
-      })
-      and if found.harvester_id is some(id) {
-        any standings.find(_, harvester, section_id, day) returned licensed {
-          harvester.id == id
-            and section_id == load.section_id
-            and day == load.landed_on
-            and is_unlicensed == (licensed is none)
-        }
-      } else {
-        not is_unlicensed
+  any standings.find(_, harvester, section_id, day) returned facts {
+    harvester?.id == found.harvester_id
+      and section_id == found.load.value.section_id
+      and day == found.load.value.landed_on
+      and any rules.assess(load, standing, _, _) returned assessed {
+        load == found.load.value and standing == facts and assessed == saved
       }
   }
 }

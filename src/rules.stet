@@ -52,8 +52,9 @@ pub type SeasonId = Int where 1 <= it < 1 << 31
 
 pub data Quota is Row { id: Int, balance: Balance }
 
-// What's known of a licensed section on one day.
+// What's known of a section on one day, and of a harvester's license to cut it.
 pub data Standing {
+  is_unlicensed: Bool,  // It's false for a found load that names nobody.
   season_id: SeasonId?,
   declare_within_days: DaysToDeclare?,  // That season's.
   quota: Quota?,
@@ -104,7 +105,7 @@ fn Standing.opening(self) -> (Int, Quota) {
   (season_id, quota)
 }
 
-// Returns why the section is closed, or none if it's open.
+// Returns why the section is closed to those who are licensed, or none if it's open.
 pub fn Standing.closure(self) -> Refusal? {
   // It's open just when it would take the smallest load.
   claim (result is none) == (is_rested(self) and has_room(self, grams: 1))
@@ -113,13 +114,14 @@ pub fn Standing.closure(self) -> Refusal? {
   none
 }
 
-// `licensed` is the section's standing on the load's date, or none if the harvester has no license
-// for it then. `is_repeat` says that it matches a found load, and isn't said to be another.
-pub fn accept(load: Load, licensed: Standing?, today: Date, is_repeat: Bool) -> Charge {
+// `section` is the standing on the load's date, or none if there's no such section. `is_repeat`
+// says that it matches a found load, and isn't said to be another.
+pub fn accept(load: Load, section: Standing?, today: Date, is_repeat: Bool) -> Charge {
   claim succeeds
     == (load.wet_kg > 0
       and load.landed_on <= today
-      and licensed is some(standing)
+      and section is some(standing)
+      and not standing.is_unlicensed
       and not is_past_deadline(standing, load, today)
       and not is_repeat
       and is_rested(standing)
@@ -129,7 +131,8 @@ pub fn accept(load: Load, licensed: Standing?, today: Date, is_repeat: Bool) -> 
   claim (fails :too_late)
     == (load.wet_kg > 0
       and load.landed_on <= today
-      and licensed is some(standing)
+      and section is some(standing)
+      and not standing.is_unlicensed
       and standing.season_id is not none
       and is_past_deadline(standing, load, today))
 
@@ -137,7 +140,8 @@ pub fn accept(load: Load, licensed: Standing?, today: Date, is_repeat: Bool) -> 
   claim (fails :already_recorded)
     == (load.wet_kg > 0
       and load.landed_on <= today
-      and licensed is some(standing)
+      and section is some(standing)
+      and not standing.is_unlicensed
       and standing.season_id is not none
       and not is_past_deadline(standing, load, today)
       and is_repeat)
@@ -145,7 +149,7 @@ pub fn accept(load: Load, licensed: Standing?, today: Date, is_repeat: Bool) -> 
   // The whole dry weight goes to the section's own quota, and never overdraws it.
   claim if succeeds {
     result.dry_tonnes == dry_weight(load.wet_kg, load.water_fraction)
-      and licensed is some(standing)
+      and section is some(standing)
       and standing.season_id == some(result.season_id)
       and standing.quota is some(quota)
       and quota.id == result.quota_id
@@ -153,14 +157,15 @@ pub fn accept(load: Load, licensed: Standing?, today: Date, is_repeat: Bool) -> 
   }
 
   // A section that has any fallow period is never cut in two seasons running.
-  claim if licensed is some(standing) and standing.fallow_seasons > 0 and succeeds {
+  claim if section is some(standing) and standing.fallow_seasons > 0 and succeeds {
     not (standing.last_cut is some(last) and last + 1 == result.season_id)
       and not (standing.next_cut is some(next) and next - 1 == result.season_id)
   }
 
   if load.wet_kg == 0 { fail Refusal.empty_load }
   if load.landed_on > today { fail Refusal.future_date }
-  standing = licensed else fail Refusal.not_licensed
+  standing = section else fail Refusal.not_licensed
+  if standing.is_unlicensed { fail Refusal.not_licensed }
   if standing.season_id is none { fail Refusal.out_of_season }
 
   // Neither of these closes a section, so they're no part of `opening`.
@@ -183,13 +188,7 @@ pub data Assessment { charge: Charge, breaches: List<Breach> }
 // A found load has been cut whatever the rules say, so what would refuse a declaration is only
 // listed. `section` is the standing on the load's date, or none if there's no such section.
 // `is_repeat` says that it matches a landing, and isn't said to be another load.
-pub fn assess(
-  load: Load,
-  section: Standing?,
-  today: Date,
-  is_unlicensed: Bool,
-  is_repeat: Bool,
-) -> Assessment {
+pub fn assess(load: Load, section: Standing?, today: Date, is_repeat: Bool) -> Assessment {
   // No license, deadline, rest or cap refuses it.
   claim if load.wet_kg == 0 {
     fails :empty_load
@@ -214,7 +213,7 @@ pub fn assess(
 
   // Each breach is listed just when it applies.
   claim if succeeds and section is some(standing) {
-    result.breaches.has(:not_licensed) == is_unlicensed
+    result.breaches.has(:not_licensed) == standing.is_unlicensed
       and result.breaches.has(:too_late) == is_past_deadline(standing, load, today)
       and result.breaches.has(:resting) == is_resting(standing)
       and result.breaches.has(:cut_since) == is_cut_too_soon_after(standing)
@@ -235,7 +234,7 @@ pub fn assess(
 
   dry_tonnes = load.dry_tonnes()
   var breaches: List<Breach> = []
-  if is_unlicensed { breaches.push(:not_licensed) }
+  if standing.is_unlicensed { breaches.push(:not_licensed) }
   if standing.is_too_late(load, today) { breaches.push(:too_late) }
   if standing.rests_through() is not none { breaches.push(:resting) }
   if standing.is_cut_since(season_id) { breaches.push(:cut_since) }

@@ -10,6 +10,7 @@ fn load_of(wet_kg: WetWeight) -> Load {
 // It's season 5, and the cap is 10 tonnes.
 fn having_used(used_tonnes: Tonnes) -> Standing {
   Standing {
+    is_unlicensed: false,
     season_id: 5,
     declare_within_days: 7,
     fallow_seasons: 2,
@@ -37,6 +38,8 @@ test "each refusal says why" {
   yesterday = today.plus_days(-1) else panic("that's a date")
   expect accept(load_of(0), standing, today, is_repeat: false) fails :empty_load
   expect accept(load, standing, yesterday, is_repeat: false) fails :future_date
+  unlicensed = Standing { ..standing, is_unlicensed: true }
+  expect accept(load, unlicensed, today, is_repeat: false) fails :not_licensed
   expect accept(load, none, today, is_repeat: false) fails :not_licensed
   between_seasons = Standing { ..standing, season_id: none, declare_within_days: none }
   expect accept(load, between_seasons, today, is_repeat: false) fails :out_of_season
@@ -58,58 +61,35 @@ expect cut(next: 8).closure() is none
 expect Standing { ..cut(last: 4, next: 6), fallow_seasons: 0 }.closure() is none
 
 test "a found load is charged in full, and is over its quota from the first gram too many" {
-  expect assess(
-    load_of(2000),
-    having_used(9),
-    today,
-    is_unlicensed: false,
-    is_repeat: false,
-  ).breaches == []
-  expect assess(load_of(2000.002), having_used(9), today, is_unlicensed: false, is_repeat: false)
-    == Assessment {
-      charge: Charge { quota_id: 7, season_id: 5, dry_tonnes: 1.000001 },
-      breaches: [:over_quota],
-    }
+  expect assess(load_of(2000), having_used(9), today, is_repeat: false).breaches == []
+  expect assess(load_of(2000.002), having_used(9), today, is_repeat: false) == Assessment {
+    charge: Charge { quota_id: 7, season_id: 5, dry_tonnes: 1.000001 },
+    breaches: [:over_quota],
+  }
 }
 
 test "a found load can break every rule at once" {
-  standing = Standing { ..having_used(11), last_cut: 4, next_cut: 6 }
+  standing = Standing { ..having_used(11), is_unlicensed: true, last_cut: 4, next_cut: 6 }
   next_month = today.plus_days(31) else panic("that's a date")
-  expect assess(load_of(1), standing, next_month, is_unlicensed: true, is_repeat: false).breaches
+  expect assess(load_of(1), standing, next_month, is_repeat: false).breaches
     == [:not_licensed, :too_late, :resting, :cut_since, :over_quota]
 }
 
 test "a found load needs a weight, a date that has come, and a quota" {
   yesterday = today.plus_days(-1) else panic("that's a date")
-  expect assess(
-    load_of(0),
-    none,
-    yesterday,
-    is_unlicensed: false,
-    is_repeat: false,
-  ) fails :empty_load
-  expect assess(
-    load_of(1),
-    none,
-    yesterday,
-    is_unlicensed: false,
-    is_repeat: false,
-  ) fails :future_date
-  expect assess(load_of(1), none, today, is_unlicensed: false, is_repeat: false) fails :no_quota
+  expect assess(load_of(0), none, yesterday, is_repeat: false) fails :empty_load
+  expect assess(load_of(1), none, yesterday, is_repeat: false) fails :future_date
+  expect assess(load_of(1), none, today, is_repeat: false) fails :no_quota
   uncovered = Standing { ..having_used(0), quota: none }
-  expect assess(
-    load_of(1),
-    uncovered,
-    today,
-    is_unlicensed: false,
-    is_repeat: false,
-  ) fails :no_quota
+  expect assess(load_of(1), uncovered, today, is_repeat: false) fails :no_quota
 }
 
 test "a repeated declaration is refused after the deadline is looked at, and before the rest" {
   (load, resting) = (load_of(1), cut(last: 4))
   next_month = today.plus_days(31) else panic("that's a date")
   between_seasons = Standing { ..resting, season_id: none, declare_within_days: none }
+  unlicensed = Standing { ..between_seasons, is_unlicensed: true }
+  expect accept(load, unlicensed, today, is_repeat: true) fails :not_licensed
   expect accept(load, none, today, is_repeat: true) fails :not_licensed
   expect accept(load, between_seasons, today, is_repeat: true) fails :out_of_season
   expect accept(load, resting, next_month, is_repeat: true) fails :too_late

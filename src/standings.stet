@@ -8,7 +8,7 @@ import time { Date }
 import server/db { Page, Tx }
 import server/http
 import server/verbs { Verbs }
-import ./access { Harvester, Inspector }
+import ./access { Harvester }
 import ./balance { Balance }
 import ./fields { DaysToDeclare, FallowSeasons, NamesOnly, Paging }
 import ./rules { Quota, Refusal, SeasonId, Standing }
@@ -38,8 +38,9 @@ fn SectionFacts.quota(self) -> Quota? {
   Quota { id: try @quota_id, balance }
 }
 
-fn SectionFacts.standing(self) -> Standing {
+fn SectionFacts.standing(self, is_unlicensed: Bool) -> Standing {
   Standing {
+    is_unlicensed,
     season_id: @season_id,
     declare_within_days: @declare_within_days,
     quota: @quota(),
@@ -74,26 +75,40 @@ fn facts_of(sections: sql.Rows<access.Sections>, day: Date) -> sql.Rows<SectionF
     """
 }
 
+fn valid_licenses(harvester: Harvester, day: Date) -> sql.Rows<access.Licenses> {
+  harvester.licenses().where("revoked_at is null and {day} between valid_from and valid_until")
+}
+
 fn licensed_sections(harvester: Harvester, day: Date) -> sql.Rows<SectionFacts> {
-  licensed = access.sections().where("""
-    exists (
-      select 1 from {harvester.licenses()}
-      where license.section_id = section.id and license.revoked_at is null
-        and {day} between license.valid_from and license.valid_until)
-    """)
+  licensed = access.sections().where(
+    "exists (select 1 from {valid_licenses(harvester, day)} where license.section_id = section.id)"
+  )
   facts_of(licensed, day)
 }
 
-// Returns none if the harvester has no license for the section on that day.
-pub fn find(edit tx: Tx, harvester: Harvester, section_id: Int, day: Date) -> Standing? {
-  rows = licensed_sections(harvester, day).where("section_id = {section_id}")
-  tx.one<SectionFacts>("select * from {rows} licensed").map(section => section.standing())
-}
+data WithLicense is Row { section: SectionFacts, is_unlicensed: Bool }
 
-// This asks for no license, so it takes an Inspector. Returns none if there's no such section.
-pub fn inspect(edit tx: Tx, _: Inspector, section_id: Int, day: Date) -> Standing? {
+// Returns none if there's no such section. `harvester` is none for a found load that names nobody.
+// This reads the cuts even where there's no license, so package.stet limits who may call it.
+pub fn find(edit tx: Tx, harvester: Harvester?, section_id: Int, day: Date) -> Standing? {
+  // Where nobody is named, nobody is unlicensed.
+  claim if succeeds and harvester is none and result is some(standing) {
+    not standing.is_unlicensed
+  }
+
   rows = facts_of(access.sections(), day).where("section_id = {section_id}")
-  tx.one<SectionFacts>("select * from {rows} facts").map(section => section.standing())
+  named = harvester else {
+    section = try tx.one<SectionFacts>("select * from {rows} facts")
+    return section.standing(is_unlicensed: false)
+  }
+
+  found = try tx.one<WithLicense>("""
+    select *, not exists (
+      select 1 from {valid_licenses(named, day)} where license.section_id = {section_id}
+    ) as is_unlicensed
+    from {rows} facts
+    """)
+  found.section.standing(found.is_unlicensed)
 }
 
 data SectionView {
@@ -111,7 +126,8 @@ SectionView is Json { writes_null = true }
 
 fn SectionFacts.view(self) -> SectionView {
   // It's shown as open just when it would take the smallest load, and with all that's left.
-  claim result.is_open == (rules.is_rested(@standing()) and rules.has_room(@standing(), grams: 1))
+  spec licensed = @standing(is_unlicensed: false)
+  claim result.is_open == (rules.is_rested(licensed) and rules.has_room(licensed, grams: 1))
   claim if @quota_id is not none and @cap_tonnes is some(cap) and @used_tonnes is some(used) {
     result.remaining_tonnes is some(left) and left.units == cap.units - used.units
   } else {
@@ -127,7 +143,7 @@ fn SectionFacts.view(self) -> SectionView {
   claim result.rests_through_season_id
     == if @known_rest() is :resting_through(season) { some(season) } else { none }
 
-  standing = @standing()
+  standing = @standing(is_unlicensed: false)  // The list has only licensed sections.
   closure = standing.closure()
   SectionView {
     section_id: @section_id,

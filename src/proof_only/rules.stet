@@ -5,19 +5,12 @@ part of rules
 
 // Nobody is blamed for a load that they could have declared, and no load that would have been
 // refused gets a clean finding.
-pub fn is_clean_just_when_declarable(
-  load: Load,
-  standing: Standing,
-  today: Date,
-  is_unlicensed: Bool,
-) -> Bool fails nothing {
+pub fn is_clean_just_when_declarable(load: Load, standing: Standing, today: Date) -> Bool
+    fails nothing {
   claim result
 
-  licensed = if is_unlicensed { none } else { some(standing) }
-  declared = some(accept(load, licensed, today, is_repeat: false)) catch _ { none }
-  found = assess(load, standing, today, is_unlicensed, is_repeat: false) catch _ {
-    return declared is none
-  }
+  declared = some(accept(load, standing, today, is_repeat: false)) catch _ { none }
+  found = assess(load, standing, today, is_repeat: false) catch _ { return declared is none }
 
   declared == if found.breaches.is_empty() { some(found.charge) } else { none }
 }

@@ -5,6 +5,8 @@ part of standings
 
 import /src/rules { Breach, Charge, Load }
 
+// With no license for that section and day, a harvester may learn nothing of its cuts. The list
+// doesn't have such a section at all.
 pub fn cuts_show_only_as_rests(
   section: SectionFacts,
   last_cut: SeasonId?,
@@ -12,17 +14,19 @@ pub fn cuts_show_only_as_rests(
   is_cut_in_season: Bool,
   load: Load,
   today: Date,
+  is_unlicensed: Bool,
   is_repeat: Bool,
 ) -> Bool fails nothing {
   claim result
 
   other = SectionFacts { ..section, last_cut, next_cut, is_cut_in_season }
-  if other.known_rest() != section.known_rest() { return true }
-  other.view() == section.view()
-    and other.answer(load, today, is_repeat) == section.answer(load, today, is_repeat)
+  if not is_unlicensed and other.known_rest() != section.known_rest() { return true }
+  (is_unlicensed or other.view() == section.view())
+    and other.answer(load, today, is_unlicensed, is_repeat)
+      == section.answer(load, today, is_unlicensed, is_repeat)
 }
 
-// With no license for that section and day, a harvester may learn nothing of its cuts.
+// The same goes for the breaches that they're told of.
 pub fn findings_show_cuts_only_as_rests(
   section: SectionFacts,
   last_cut: SeasonId?,
@@ -55,8 +59,14 @@ fn SectionFacts.known_rest(self) -> KnownRest {
 
 type Answer = accepted(Charge) | refused(Refusal)
 
-fn SectionFacts.answer(self, load: Load, today: Date, is_repeat: Bool) -> Answer {
-  :accepted(rules.accept(load, @standing(), today, is_repeat) catch refusal {
+fn SectionFacts.answer(
+  self,
+  load: Load,
+  today: Date,
+  is_unlicensed: Bool,
+  is_repeat: Bool,
+) -> Answer {
+  :accepted(rules.accept(load, @standing(is_unlicensed), today, is_repeat) catch refusal {
     return :refused(refusal)
   })
 }
@@ -69,6 +79,6 @@ fn SectionFacts.breaches_told(
   is_unlicensed: Bool,
   is_repeat: Bool,
 ) -> List<Breach>? {
-  found = rules.assess(load, @standing(), today, is_unlicensed, is_repeat) catch _ { return none }
+  found = rules.assess(load, @standing(is_unlicensed), today, is_repeat) catch _ { return none }
   rules.told_to_harvester(found.breaches)
 }
