@@ -1,217 +1,15 @@
-// Who is calling, and which rows they may reach. A statement takes each table from one of these
-// functions, so a handler can't reach more than its caller may.
+// Which rows each caller may reach. A statement takes each table from one of these functions, so a
+// handler can't reach more than its caller may.
+//
+// The parts in access/ say who the caller is. They're one module with this file, so that no other
+// can make a caller or reach a whole table.
+part access/sign_in, access/callers, access/turns
 
-import error
-import json { Json }
-import keys
 import sql { Row }
 import time { Date }
-import server/auth
 import server/db { Tx }
-import server/http { SignedIn }
-import server/rate
-import server/row_ids { Id }
+import server/row_ids
 import server/tables
-import server/verbs { NoDatabase }
-
-// ## Callers
-
-// These aren't ranks: no role can do all that another can. An account keeps its role for good.
-pub type Role = harvester | inspector | manager | admin
-pub Role is Json
-pub Role is Row
-
-// The first migration adds this account, whose token is the setting ADMIN_TOKEN.
-const admin_id = 1
-
-// An account, and the stored token that it signed in with. The admin's isn't stored.
-pub type Bearer { account_id: Int, token_hash: List<u8>? }
-
-fn Bearer.name(self) -> Text { "{@account_id}" }
-
-data TokenOwner is Row { id: Int, role: Role }
-
-pub fn sign_in(request: http.SignInRequest, admin_token: keys.Key) -> auth.SignIn<Bearer> {
-  proof = auth.verify_key("ADMIN_TOKEN", request.bearer(), admin_token) catch e {
-    return auth.key_unavailable(e)
-  }
-
-  if proof is not none {
-    return auth.by_proof_lookup_with_id(
-      proof,
-      _ => :found(Bearer { account_id: admin_id, token_hash: none }, Int(Role.admin)),
-      bearer => bearer.name(),
-    )
-  }
-
-  auth.by_hash_with_id(
-    request.bearer(),
-    hash => {
-      owner = Accounts.whole().find_by_token<TokenOwner>("token_hash", hash) else return :unknown
-      :found(Bearer { account_id: owner.id, token_hash: copy hash[..] }, Int(owner.role))
-    },
-    bearer => bearer.name(),
-  )
-}
-
-// Anyone who is signed in.
-pub check User { pub readonly id: Int, pub readonly role: Role }
-
-pub User is verbs.Caller<Bearer> {
-  checks = []
-  never_refuses = true
-  may_write = false
-
-  fn admit(take by: SignedIn<Bearer>, _given: (), edit _tx: NoDatabase) -> User {
-    User { id: by.id.account_id, role: role_of(by) }
-  }
-}
-
-// Officials may read every harvester's licenses and landings.
-fn User.is_official(self) -> Bool { @role is :inspector | :manager }
-
-pub check Harvester { pub readonly id: Int }
-
-pub Harvester is verbs.Caller<Bearer> {
-  checks = roles_other_than(:harvester)
-  may_write = false
-
-  fn admit(take by: SignedIn<Bearer>, _given: (), edit _tx: NoDatabase) -> Harvester {
-    refuse_unless(by, :harvester)
-    Harvester { id: by.id.account_id }
-  }
-}
-
-fn refuse_unless(by: SignedIn<Bearer>, role: Role) {
-  if role_of(by) != role {
-    fail error.forbidden("This needs the role {role}.", code: "wrong_role")
-  }
-}
-
-fn roles_other_than(role: Role) -> List<Str> {
-  Role.all.filter(other => other != role).map(other => other.name)
-}
-
-fn role_of(by: SignedIn<Bearer>) -> Role {
-  Role.all.get(by.role) else panic("sign_in gives a role")
-}
-
-// ## Callers who write
-// A Declarant, an Inspector or a Manager is admitted only once it's their turn, and keeps it until
-// the commit. So what their handler has read is still true when it saves, across all copies of the
-// server. Serializable transactions would also be correct, but every landing writes its quota's
-// row, so in a rush on a slow database they keep conflicting and some are turned away.
-//
-// If a body is too large, the server library still admits its caller, so that a 401 or a 403 comes
-// before the 413. It does that in a read-only transaction. That can't save, so it needs no locks,
-// and Postgres would refuse one on a row.
-
-fn wait_for_turn(edit tx: Tx, bearer: Bearer) {
-  // The token may have ended since sign-in, so it's looked at again once the wait is over.
-  claim if succeeds { hold_token(bearer: bearer) returned true }
-  claim before hold_token(_, _, can_save) {
-    any lock_out_writers(_) returned is_locked { is_locked == can_save }
-  }
-
-  can_save = lock_out_writers(edit tx)
-  if not hold_token(edit tx, bearer, can_save) { fail error.new(401, code: "token_ended") }
-}
-
-// Returns false, without waiting, if the transaction is read-only.
-fn lock_out_writers(edit tx: Tx) -> Bool {
-  tx.one<Text>("""
-    select pg_advisory_xact_lock(1, 1)::text where current_setting('transaction_read_only') = 'off'
-    """)
-    is not none
-}
-
-type RowLock {}
-
-// Returns false if the token has been revoked or replaced. Otherwise, if the transaction can save,
-// that has to wait for the commit.
-fn hold_token(edit tx: Tx, bearer: Bearer, can_save: Bool) -> Bool {
-  lock: sql.Fragment<RowLock> = if can_save { "for share" } else { "" }
-  tx.one<Int>("""
-    select id from {Accounts.rows()}
-    where id = {bearer.account_id} and token_hash = {bearer.token_hash} {lock}
-    """)
-    is not none
-}
-
-// It's far more than anyone lands, and keeps a runaway client from filling the queue or the disk.
-const declarations = rate.Rate { name: "declarations", n: 1000, per: 1h }
-
-// A harvester who is declaring a landing.
-pub check Declarant { pub readonly harvester: Harvester }
-
-pub Declarant is verbs.Caller<Bearer> {
-  checks = roles_other_than(:harvester)
-
-  fn enter(by: SignedIn<Bearer>, _request: http.Request) {
-    rate.enforce(declarations, by.id.name())
-  }
-
-  fn admit(take by: SignedIn<Bearer>, _given: (), edit tx: Tx) -> Declarant {
-    claim if succeeds {
-      by.role == Int(Role.harvester)
-        and wait_for_turn(bearer: by.id) returned _
-        and result.harvester.id == by.id.account_id
-    }
-
-    refuse_unless(by, :harvester)
-    wait_for_turn(edit tx, by.id)
-    Declarant { harvester: Harvester { id: by.id.account_id } }
-  }
-}
-
-pub check Inspector { pub readonly id: Int }
-
-pub Inspector is verbs.Caller<Bearer> {
-  checks = roles_other_than(:inspector)
-
-  fn admit(take by: SignedIn<Bearer>, _given: (), edit tx: Tx) -> Inspector {
-    claim if succeeds {
-      by.role == Int(Role.inspector)
-        and wait_for_turn(bearer: by.id) returned _
-        and result.id == by.id.account_id
-    }
-
-    refuse_unless(by, :inspector)
-    wait_for_turn(edit tx, by.id)
-    Inspector { id: by.id.account_id }
-  }
-}
-
-pub check Manager { pub readonly id: Int }
-
-pub Manager is verbs.Caller<Bearer> {
-  checks = roles_other_than(:manager)
-
-  fn admit(take by: SignedIn<Bearer>, _given: (), edit tx: Tx) -> Manager {
-    claim if succeeds {
-      by.role == Int(Role.manager)
-        and wait_for_turn(bearer: by.id) returned _
-        and result.id == by.id.account_id
-    }
-
-    refuse_unless(by, :manager)
-    wait_for_turn(edit tx, by.id)
-    Manager { id: by.id.account_id }
-  }
-}
-
-// The admin needs no turn, since each change to an account is one statement. So a revocation only
-// waits for the writer who holds that token, and not for those behind them.
-pub check Admin {}
-
-pub Admin is verbs.Caller<Bearer> {
-  checks = roles_other_than(:admin)
-
-  fn admit(take by: SignedIn<Bearer>, _given: (), edit _tx: NoDatabase) -> Admin {
-    refuse_unless(by, :admin)
-    Admin {}
-  }
-}
 
 // ## Accounts
 

@@ -2,7 +2,7 @@
 // database. database.stet has the tables, and access.stet says who may do what.
 //
 // What keeps each rule in NOTES.md. The names with underscores are rules in database.stet.
-// 1. Caps: rules.accept, while writers take turns (access.stet), and declared_landing_fits_quota.
+// 1. Caps: rules.accept, while writers take turns, and declared_landing_fits_quota.
 // 2. Licenses: the query in standings.stet and rules.accept, and declared_landing_is_licensed.
 // 3. Rests: that query and rules.accept, and declared_landing_keeps_rest.
 //    Rules 1 and 3 go by a row's season, under landing_is_in_season and correction_is_in_season.
@@ -26,7 +26,7 @@
 // 13. Retries: router.change saves each key with its write, and retries.tests repeats every route.
 // 14. Queries: each list takes a fields.NamesOnly, and lists.tests tries every list.
 // 15. Size: max_body, below. A caller's admit has to work in a read-only transaction too
-//     (access.stet), and too_large.tests tries every route.
+//     (access/turns.stet), and too_large.tests tries every route.
 
 import cores
 import keys
@@ -174,7 +174,7 @@ fn main() {
   // Check the settings first, since a migration can't be undone.
   http_config.validate(host)
 
-  // Writers take turns (access.stet), and at this level each sees what the last one saved.
+  // Writers take turns (access/turns.stet), and at this level each sees what the last one saved.
   var opened = db.open_from_settings(db.all_read_committed())
   opened.migrate<database.Migrations>()
 
