@@ -101,8 +101,9 @@ pub Manager is verbs.Caller<Bearer> {
   }
 }
 
-// The admin needs no turn, since each change to an account is one statement. So a revocation only
-// waits for the writer who holds that token, and not for those behind them.
+// The admin needs no turn, since a change to an account doesn't depend on any other record, and
+// saves only that account's row and its own idempotency key. So a revocation only waits for the
+// writer who holds that token, and not for those behind them.
 pub check Admin {}
 
 pub Admin is verbs.Caller<Bearer> {

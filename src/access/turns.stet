@@ -23,7 +23,9 @@ fn wait_for_turn(edit tx: Tx, bearer: Bearer) {
   if not hold_token(edit tx, bearer, can_save) { fail error.new(401, code: "token_ended") }
 }
 
-// Returns false, without waiting, if the transaction is read-only.
+// Returns false, without waiting, if the transaction is read-only. `(1, 1)` is only the lock's
+// name, and any pair would have done. It mustn't change, since copies take turns only if they all
+// use the same one, including an older build during an upgrade.
 fn lock_out_writers(edit tx: Tx) -> Bool {
   tx.one<Text>("""
     select pg_advisory_xact_lock(1, 1)::text where current_setting('transaction_read_only') = 'off'
@@ -31,6 +33,8 @@ fn lock_out_writers(edit tx: Tx) -> Bool {
     is not none
 }
 
+// This only labels the fragment below. `stet test` tries a statement with every fragment of the
+// type that it takes, so each place for one needs a type of its own.
 type RowLock {}
 
 // Returns false if the token has been revoked or replaced. Otherwise, if the transaction can save,
