@@ -11,6 +11,17 @@ import server/db { Tx }
 import server/row_ids
 import server/tables
 
+// ## Only their own rows
+// These are for the tables that have a `harvester_id`.
+
+fn owned_by<T: sql.Named>(rows: sql.Rows<T>, harvester_id: Int) -> sql.Rows<T> {
+  rows.where("harvester_id = {harvester_id}")
+}
+
+fn visible_to<T: sql.Named>(take rows: sql.Rows<T>, user: User) -> sql.Rows<T> {
+  if user.is_official() { rows } else { owned_by(rows, user.id) }
+}
+
 // ## Accounts
 
 pub type Accounts {}
@@ -31,16 +42,21 @@ pub fn visible_accounts(user: User) -> sql.Rows<Accounts> {
   if user.role == :harvester { all.where("id = {user.id}") } else { all }
 }
 
-pub fn Manager.harvesters(self) -> sql.Rows<Accounts> {
-  Accounts.rows().read_only().where("role = 'harvester'")
-}
-
-// Lets an inspector ask what that harvester could. Returns none if the account isn't a harvester's.
-pub fn Inspector.find_harvester(self, edit tx: Tx, id: Int) -> Harvester? {
+// Returns none if the account isn't a harvester's. With a Harvester, the caller can read what that
+// harvester could, so only the two officials may ask.
+fn harvester_with_id(edit tx: Tx, id: Int) -> Harvester? {
   claim if succeeds and result is some(harvester) { harvester.id == id }
 
   _ = try tx.one<Int>("select id from {Accounts.rows()} where id = {id} and role = 'harvester'")
   Harvester { id }
+}
+
+pub fn Inspector.find_harvester(self, edit tx: Tx, id: Int) -> Harvester? {
+  harvester_with_id(edit tx, id)
+}
+
+pub fn Manager.find_harvester(self, edit tx: Tx, id: Int) -> Harvester? {
+  harvester_with_id(edit tx, id)
 }
 
 // The admin's own account is left out, so that it can't be given a token that outlasts the setting.
@@ -84,13 +100,10 @@ Licenses is tables.Shared {
 
 pub fn Manager.licenses(self) -> sql.Writable<Licenses, sql.Everyone> { Licenses.rows() }
 
-pub fn Harvester.licenses(self) -> sql.Rows<Licenses> {
-  Licenses.rows().read_only().where("harvester_id = {@id}")
-}
+pub fn Harvester.licenses(self) -> sql.Rows<Licenses> { owned_by(Licenses.rows().read_only(), @id) }
 
 pub fn visible_licenses(user: User) -> sql.Rows<Licenses> {
-  all = Licenses.rows().read_only()
-  if user.is_official() { all } else { all.where("harvester_id = {user.id}") }
+  visible_to(Licenses.rows().read_only(), user)
 }
 
 // ## Quotas
@@ -141,13 +154,10 @@ pub fn Inspector.found_loads(self) -> sql.Writable<Landings, sql.Everyone> {
 pub fn Inspector.landings(self) -> sql.Rows<Landings> { Landings.rows().read_only() }
 pub fn Manager.landings(self) -> sql.Rows<Landings> { Landings.rows().read_only() }
 
-pub fn Harvester.landings(self) -> sql.Rows<Landings> {
-  Landings.rows().read_only().where("harvester_id = {@id}")
-}
+pub fn Harvester.landings(self) -> sql.Rows<Landings> { owned_by(Landings.rows().read_only(), @id) }
 
 pub fn visible_landings(user: User) -> sql.Rows<Landings> {
-  all = Landings.rows().read_only()
-  if user.is_official() { all } else { all.where("harvester_id = {user.id}") }
+  visible_to(Landings.rows().read_only(), user)
 }
 
 // A reason may say who reported the load.

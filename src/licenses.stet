@@ -50,8 +50,8 @@ fn issue_license(manager: Manager, edit tx: Tx, new: NewLicense) -> Created<Lice
     fail error.bad_request("A license can't end before it starts.", code: "dates_reversed")
   }
 
-  harvester = tx.one<Int>("select id from {manager.harvesters()} where id = {new.harvester_id}")
-  harvester_id = error.check_field("harvester_id", harvester, "isn't a harvester")
+  harvester = manager.find_harvester(edit tx, new.harvester_id)
+  harvester_id = error.check_field("harvester_id", harvester, "isn't a harvester").id
   section = tx.one<Int>("select id from {access.sections()} where id = {new.section_id}")
   section_id = error.check_field("section_id", section, "isn't a section")
 
