@@ -1,4 +1,41 @@
 // The tables, and the rules that the database keeps whichever route or program writes to it.
+//
+// The steps below are a history, so some have since been undone, and are marked DROPPED. This is
+// what's in force today, besides each table's keys and checks. Keep it true when you add a step.
+//
+// account, section, license and quota_section have no rules.
+//
+// season, which gained `declare_within_days` under "Deadlines"
+//   seasons_follow_each_other          Each starts after the one before it ends.
+//   season_keeps_every_landing         Its dates can't move off a landing, even a voided one.
+//   season_with_landings_is_kept       It can't be deleted once it has a landing,
+//   season_with_landings_keeps_its_id  or be renumbered.
+//
+// quota
+//   quota_adds_up                      What's been used is the sum of its charges.
+//
+// landing, which gained its source and finding under "Found loads", and then `another_load`
+//   landing_is_final, landing_is_kept  It never changes or goes away.
+//   landing_is_charged                 It's saved with its charge.
+//   landing_is_in_season               It's dated in the season that it's charged to.
+//   landing_is_not_counted_twice       A found load has no match, without `another_load`.
+//   declared_landing_is_licensed       A declaration has a license,
+//   declared_landing_fits_quota        fits its quota,
+//   declared_landing_keeps_rest        and leaves a full rest on each side.
+//   found_load_is_by_inspector         A found load names an inspector,
+//   found_load_lists_its_breaches      and has the right breaches.
+//
+// charge, which is what each landing counts against now
+//   charge_is_kept                     It never goes away,
+//   charge_keeps_its_landing           or passes to another landing.
+//   charge_follows_the_record          It has the landing's figures, as last corrected.
+//
+// correction
+//   correction_is_final                It never changes,
+//   correction_is_kept                 or goes away.
+//   correction_is_by_inspector         It names an inspector.
+//   correction_is_in_season            It's dated in the season that it's charged to.
+//   correction_flags_overdraw          Its `overdraws` is right.
 import server/db
 import server/db_rules
 import server/idempotency_sql
@@ -9,6 +46,8 @@ pub type Migrations {}
 // at the end, and never edit one that has run.
 pub Migrations is db.Schema {
   steps = [
+    // ## Idempotency keys and accounts
+
     db.app_id("58f27d4f12d9c32f"),
     idempotency_sql.create_table,
     db.step(
@@ -22,6 +61,9 @@ pub Migrations is db.Schema {
         insert into account (name, role) values ('admin', 'admin')
         """,
     ),
+
+    // ## Seasons, sections, licenses and quotas
+
     db.step(
       "create_season",
       """
@@ -85,6 +127,9 @@ pub Migrations is db.Schema {
           foreign key (season_id, quota_id) references quota (season_id, id))
         """,
     ),
+
+    // ## Landings and their charges
+
     db.step(
       "create_landing",
       """
@@ -118,6 +163,7 @@ pub Migrations is db.Schema {
     db_rules.on_update("landing_is_final", "landing", "false"),
     db_rules.on_delete("landing_is_kept", "landing", "false"),
     db_rules.on_delete("charge_is_kept", "charge", "false"),
+    // DROPPED. declared_landing_is_licensed took its place.
     db_rules.on_insert(
       "landing_is_licensed",
       "landing",
@@ -137,6 +183,7 @@ pub Migrations is db.Schema {
           where landing_id = new.id and quota_id = new.quota_id and dry_tonnes = new.dry_tonnes)
         """,
     ),
+    // DROPPED. declared_landing_fits_quota took its place.
     db_rules.on_insert(
       "landing_fits_quota",
       "landing",
@@ -147,6 +194,7 @@ pub Migrations is db.Schema {
       "quota",
       "used_tonnes = (select coalesce(sum(dry_tonnes), 0) from charge where quota_id = quota.id)",
     ),
+    // DROPPED. season_keeps_every_landing took its place.
     db_rules.on_update(
       "season_keeps_its_landings",
       "season",
@@ -162,6 +210,7 @@ pub Migrations is db.Schema {
       "index_cuts",
       "create index charge_by_section on charge (section_id, season_id) where dry_tonnes > 0",
     ),
+    // DROPPED. declared_landing_keeps_rest took its place.
     db_rules.on_insert(
       "landing_keeps_rest",
       "landing",
@@ -174,6 +223,9 @@ pub Migrations is db.Schema {
               and new.season_id + section.fallow_seasons)
         """,
     ),
+
+    // ## Corrections
+
     db.step(
       "create_correction",
       """
@@ -217,6 +269,10 @@ pub Migrations is db.Schema {
             from landing l where l.id = charge.landing_id))
         """,
     ),
+
+    // ## Tighter rules on dates, charges and flags
+    // The first release ended just before this.
+
     // The rule that this replaces let voided landings fall outside their season. One that already
     // has mustn't block every later change to that season.
     db_rules.on_update(
@@ -282,6 +338,9 @@ pub Migrations is db.Schema {
       "new.id = old.id or not exists (select 1 from charge where season_id = old.id)",
       message: "That would leave a landing outside its season.",
     ).ignorable(),
+
+    // ## Deadlines
+
     // An older build would accept late declarations, so this one isn't ignorable.
     db.step(
       "add_season_declare_within_days",
@@ -290,6 +349,9 @@ pub Migrations is db.Schema {
           check (declare_within_days between 0 and 10000)
         """,
     ),
+
+    // ## Found loads
+
     // A finding is part of its landing's row, so landing_is_final and landing_is_kept cover it.
     db.step(
       "add_found_loads",
@@ -378,6 +440,9 @@ pub Migrations is db.Schema {
     db_rules.drop("landing_is_licensed"),
     db_rules.drop("landing_fits_quota"),
     db_rules.drop("landing_keeps_rest"),
+
+    // ## Matching loads
+
     db.step(
       "add_landing_another_load",
       "alter table landing add column another_load boolean not null default false",
@@ -404,6 +469,9 @@ pub Migrations is db.Schema {
             and charge.dry_tonnes > 0 and (new.source = 'found' or other.source = 'found'))
         """,
     ),
+
+    // ## Indexes for deleting a quota
+
     // Deleting a quota looks in these three tables for each of its sections.
     db.step(
       "index_landings_by_quota_section",

@@ -24,9 +24,12 @@ pub fn with_settings(settings: [Str], scene: fn()) {
   test_db.run(main.main, database.Migrations.steps, settings: settings, scene)
 }
 
+// The first release's migrations end with charge_follows_the_record.
+const steps_in_first_release = 24
+
 // Starts on a database that the first release left, with these rows in it.
 pub fn with_first_database(rows: [Sql], scene: fn()) {
-  test_db.run(main.main, database.Migrations.steps[..24], inserts: rows, scene)
+  test_db.run(main.main, database.Migrations.steps[..steps_in_first_release], inserts: rows, scene)
 }
 
 pub fn with_token(name: Str, token: Str) -> TestClient {
