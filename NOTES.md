@@ -34,52 +34,64 @@ None.
 15. A request that's too large changes nothing, and never gets a 500, on any route.
 
 ## Other rules
-**Seasons and rests**
-- Seasons don't overlap, and are added in order. There may be days between them, when all is closed.
-- Both dates of a season or a license are included.
-- A season's dates can't move off a landing as last corrected, even a voided one. A voided landing that's
-  already outside its season blocks no change, and can be restored once a season covers its date.
-- A rest counts seasons, and not years, whether or not the section has a quota in them. It begins when
-  the cut's season ends, so a section can be cut again all through that season.
+**Seasons, sections and rests**
+- Each season has to start after the one before it ends, or the change gets 409 `seasons_out_of_order`.
+- Otherwise, dates that would leave out a landing as last corrected, even a voided one, get 409
+  `landing_outside_season`. A voided landing that's already outside its season blocks no change, and can be
+  restored once a season covers its date.
+- Both dates of a season, a license or a filter are included.
+- Giving a section another's name gets 409 `name_taken`.
+- A rest counts seasons whether or not the section has a quota in them. It begins when the cut's season
+  ends, so a section can be cut again all through that season.
 - A new fallow period applies at once, also to earlier cuts, so it can lengthen or end a rest.
 - A correction or a new fallow period can leave a cut inside a rest, which then starts again from that
   cut. The list of sections says when a rest ends by the cuts up to the season that was asked about.
 
 **Quotas**
-- A section is under at most one quota in a season, and is closed if it has none.
-- A quota's sections can't be changed. It can be deleted and made again until its first landing.
+- A section is under at most one quota in a season.
+- A quota's sections can't be changed, but it can be deleted and made again. That gets 409 `quota_in_use`
+  if any landing has ever been charged to it, even one that has since been voided or moved.
 - A cap can be cut to below what's been used. A quota that's over its cap, for any reason, shows
   `is_overdrawn` and closes its sections until it's back within it. Nothing carries over to the next season.
 
 **Declarations**
 - A declaration that doesn't fit is refused whole, and leaves no record.
-- One for an earlier season is refused (`cut_since`) if its rest would cover a season in which the section
-  has since been cut.
 - Revoking a license reaches back. A load that was landed before that can no longer be declared, and is
   `not_licensed` if it's found.
-- A new `declare_within_days` applies at once. A declaration is judged by the number and the date as they
-  are when its turn to write comes.
+- A new `declare_within_days` applies at once, so a manager can raise it to let in a late load. A declaration
+  is judged by the number and the date as they are when its turn to write comes.
 - The list of sections takes no account of deadlines, so a past day can be open and yet too late.
 
 **Corrections and found loads**
-- No license, deadline, rest or cap refuses a correction or a found load, and landings that were accepted in
-  the meantime stand. Each does need a quota to charge, and gets `no_quota` if its section has none in that
-  season or doesn't exist. A manager can first set one, with a cap of 0 if need be.
-- A landing may have any number of corrections. One that changes nothing is refused, and so is one that
-  moves a landing into the future.
-- A correction has `overdraws: true`, for good, if it took more from a quota and left it over its cap.
-- Correcting `wet_kg` to 0 voids a landing: it's charged nothing, and causes no rest.
+- No license, deadline, rest or cap refuses a correction, and landings that were accepted in the meantime
+  stand. It's refused if it changes nothing, or moves a landing into the future.
+- A correction or a found load gets `no_quota` if its section has none in that season, or doesn't exist. A
+  manager can first set one, with a cap of 0 if need be.
+- A landing may have any number of corrections. It shows its latest 10, oldest first, and a
+  `correction_count`. `GET /corrections?landing_id=` has them all, and is empty for a landing that doesn't
+  exist or that the caller may not see.
+- A correction's `overdraws` never changes, even once its quota is back within its cap.
+- Two loads match if they have the same harvester, section and date, as last corrected. A voided landing
+  matches nothing, and nor does one that names nobody.
 - A found load's `harvester_id` is checked before its other refusals, and a null is the same as leaving
   it out. No correction changes it: to name someone else, void the load and record it again.
+- A landing's `source` is `declared` or `found`, and a declared one has a null `finding`.
 
 **Requests**
-- A filter with an empty value, such as `?source=`, filters nothing.
-- If a list's query has both an unknown name and a bad value, the unknown name is what's refused.
-- A figure with too many decimal places is refused, and not rounded. A water fraction is under 1.
-- The limits are 100,000 tonnes wet for a load, 100 million for a cap, 1,000 fallow seasons, and 1,000
-  declarations an hour for each harvester on each copy of the server, counting those that are too large.
+- A missing or ended token (401), a wrong role (403) and the hourly limit (429) are refused first. A body
+  that's too large (413) comes next, before a 404. That holds even if it's sent in chunks or the route needs
+  no body, and it doesn't use up its `Idempotency-Key`.
+- A name in a query that a list doesn't take gets 400 `unknown_name`, even with no value, and `field` is the
+  first such name. That comes before any bad value.
+- A filter with an empty value, such as `?source=`, filters nothing. Landings are filtered by their quota,
+  section and date as last corrected.
+- A figure with too many decimal places is refused, and not rounded.
+- The limits are 100,000 tonnes wet for a load, 100 million for a cap, 1,000 fallow seasons, 10,000 days to
+  declare, 200 characters for a name and 2,000 for a reason.
+- Each harvester may send 1,000 declarations an hour to each copy of the server. Retries count, and so do
+  those that are too large.
 
 **Accounts**
-- Accounts are made by a fourth role, the admin, who writes nothing else. The admin sees each token
-  that they issue, so could act as anyone, and is trusted as much as an inspector.
+- The admin writes nothing but accounts and tokens. They see each token that they issue, so could act as
+  anyone, and are trusted as much as an inspector.
 - An account has one role, which never changes. A token lasts until it's replaced or revoked.
