@@ -1,6 +1,6 @@
-// The server runs none of this. Its query reads other harvesters' nearest cuts, however long ago,
-// so this proves that no list, answer to a declaration or finding tells more of them than rule 7 in
-// NOTES.md allows.
+// The server runs none of this. The query in src/standings.stet reads other harvesters' nearest
+// cuts, however long ago. This proves that no list, answer to a declaration or finding tells more
+// of them than rule 7 in NOTES.md allows.
 part of standings
 
 import /src/rules { Breach, Charge, Load }
